@@ -1,0 +1,18 @@
+# Notes
+
+## Open questions
+SPEC.md leaves these open. Each says what the package does today.
+- **Is "the best" the round's best answer, or the best ever found?** The round's. An old record
+  isn't strengthened again unless an ant rebuilds it.
+- **What is a "pairing"?** It depends on the problem, so it's a setting. By default, it's a piece
+  and the one that comes straight after it.
+- **What happens in a round with nothing but dead ends?** Every strength fades.
+
+## Rules that must always hold
+1. An answer only has pieces that I offered, each at the step where it was chosen.
+2. No strength is ever below my floor or above my ceiling.
+3. Every piece that I offer can be chosen, whatever has been learned.
+4. A dead end makes nothing stronger, and is never given to me as an answer.
+5. The best cost never rises, and it's the cost that I gave for the best answer.
+6. A round strengthens the choices in its best answer, and lets all the others fade.
+7. A search that I save and resume goes on exactly as if it hadn't stopped.
