@@ -1,0 +1,74 @@
+// With these, every strength starts at 8.5, and the arithmetic is exact.
+fn halving(pairing: Pairing) -> Strengths<Int> {
+  Strengths.new(Settings { rate: 0.5, floor: 1.0, ceiling: 16.0, pairing })
+}
+
+test "an answer's choices gain, and the rest fade" {
+  var strengths = halving(:in_order)
+  strengths.learn_from([1, 2])
+
+  gained: List<Choice<Int>> = [:piece(1), :piece(2), :first(1), :pairing(1, 2)]
+  faded: List<Choice<Int>> = [:piece(3), :first(2), :pairing(2, 1), :pairing(1, 3)]
+  for choice in gained { expect strengths.get(choice) == 12.25 }
+  for choice in faded { expect strengths.get(choice) == 4.25 }
+}
+
+test "a pairing that goes either way is learned in both directions" {
+  var strengths = halving(:either_way)
+  strengths.learn_from([1, 2, 3])
+  expect strengths.get(:pairing(1, 2)) == 12.25 and strengths.get(:pairing(2, 1)) == 12.25
+  expect strengths.get(:pairing(1, 3)) == 4.25
+}
+
+test "without pairings, only pieces are learned" {
+  var strengths = halving(:unpaired)
+  strengths.learn_from([1, 2])
+  expect strengths.learned.keys() == [:piece(1), :piece(2)]
+}
+
+test "a choice that's made twice gains once" {
+  var strengths = halving(:in_order)
+  strengths.learn_from([1, 1, 1])
+  expect strengths.get(:piece(1)) == 12.25 and strengths.get(:pairing(1, 1)) == 12.25
+}
+
+test "strengths stop at the floor and the ceiling, and faded ones are forgotten" {
+  var strengths = halving(:unpaired)
+  strengths.learn_from([1])
+  for _ in 0..100 { strengths.learn_from([2]) }
+  expect strengths.get(:piece(1)) == 1.0 and strengths.get(:piece(2)) == 16.0
+  expect strengths.learned.keys() == [:piece(2)]
+}
+
+type Few = Int where 0 <= it < 3
+
+test "strengths agree with a full table" (answers: List<List<Few>>, is_two_way: Bool) {
+  var strengths = halving(if is_two_way { :either_way } else { :in_order })
+  var singles = [8.5; 3], firsts = [8.5; 3], pairs = [[8.5; 3]; 3]
+  for answer in answers {
+    strengths.learn_from(answer.map(piece => Int(piece)))
+    for a in 0..3 {
+      singles[a] = next_strength(singles[a], answer.any(piece => piece == a))
+      firsts[a] = next_strength(firsts[a], answer.size > 0 and answer[0] == a)
+      expect strengths.get(:piece(a)) == singles[a] and strengths.get(:first(a)) == firsts[a]
+
+      for b in 0..3 {
+        is_paired = follows(answer, a, b) or (is_two_way and follows(answer, b, a))
+        pairs[a][b] = next_strength(pairs[a][b], is_paired)
+        expect strengths.get(:pairing(a, b)) == pairs[a][b]
+      }
+    }
+  }
+}
+
+fn next_strength(strength: F64, is_chosen: Bool) -> F64 {
+  if is_chosen { strength + (16.0 - strength) / 2.0 } else { max(strength / 2.0, 1.0) }
+}
+
+fn follows(answer: [Few], earlier: Int, later: Int) -> Bool {
+  for at in 1..answer.size {
+    if answer[at - 1] == earlier and answer[at] == later { return true }
+  }
+
+  false
+}
