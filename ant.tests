@@ -1,0 +1,69 @@
+import random
+import ./settings { Pairing, Settings }
+
+// Spells a word of three letters, with no letter twice in a row. It has to end in "c".
+data Spelling { appeal: F64 = 1.0, price: F64 = 1.0 }
+
+Spelling is Rules {
+  Piece = Text
+  Partial = Text
+
+  fn start(self) -> Text { "" }
+
+  fn offers(self, word: Text) -> List<Offer<Text>> {
+    if word.size == 3 { return [] }
+    ["a", "b", "c"]
+      .filter(letter => not word.ends_with(letter))
+      .map(letter => Offer<Text> { piece: letter, appeal: @appeal })
+  }
+
+  fn add(self, edit word: Text, letter: Text) { word.add(letter) }
+  fn cost(self, word: Text) -> F64? {
+    if word.ends_with("c") { @price } else { none }
+  }
+}
+
+fn untaught() -> Strengths<Text> { Strengths.new(Settings {}) }
+
+test "ants build every answer that the rules allow, and no other" {
+  var rng = random.new(1), words = Set<Text>()
+  for _ in 0..200 {
+    if build(Spelling {}, untaught(), n => rng.below(n)) is some(answer) {
+      words.add(answer.pieces.join(""))
+    }
+  }
+
+  expect words.keys().sorted() == ["abc", "bac", "cac", "cbc"]
+}
+
+test "a dead end isn't an answer" { expect build(Spelling {}, untaught(), _ => 0) is none }
+
+test "any appeal from 0 to infinity will do" {
+  spelling = Spelling { appeal: each(0.0, 5e-324, 1e308, F64.infinity()), price: -2.0 }
+  answer = build(spelling, untaught(), n => n - 1)
+  expect answer == Answer<Text> { pieces: ["c", "b", "c"], cost: -2.0 }
+}
+
+test "an appeal that's negative or not a number is refused" {
+  spelling = Spelling { appeal: each(-1.0, F64.nan()) }
+  expect build(spelling, untaught(), _ => 0) fails BadRules.appeal(_)
+}
+
+test "a cost that isn't finite is refused" {
+  spelling = Spelling { price: each(F64.nan(), F64.infinity(), -F64.infinity()) }
+  expect build(spelling, untaught(), n => n - 1) fails BadRules.cost(_)
+}
+
+// The choices in this answer are at 3/4 of the ceiling, and all others are at 1/4.
+fn taught(pairing: Pairing, answer: [Int]) -> Strengths<Int> {
+  var strengths = Strengths<Int>.new(Settings { rate: 0.5, floor: 1e-300, ceiling: 4.0, pairing })
+  strengths.learn_from(answer)
+  strengths
+}
+
+test "a weight is the product of the appeal and both strengths" {
+  offers = [Offer { piece: 1 }, Offer { piece: 2 }, Offer { piece: 3, appeal: 2.0 }]
+  expect weigh(offers, [], taught(:in_order, [1, 2])) == [9.0 / 32.0, 3.0 / 32.0, 1.0 / 16.0]
+  expect weigh(offers, [3, 1], taught(:in_order, [1, 2])) == [3.0 / 32.0, 9.0 / 32.0, 1.0 / 16.0]
+  expect weigh(offers, [1], taught(:unpaired, [1, 2])) == [3.0 / 8.0, 3.0 / 8.0, 1.0 / 4.0]
+}

@@ -1,0 +1,40 @@
+// What the user supplies: the rules by which an answer is built, and its cost.
+
+// A piece that's allowed next. With equal strengths, its chance is in proportion to its appeal,
+// which can be anything from 0 to infinity.
+pub data Offer<Piece> { piece: Piece, appeal: F64 = 1.0 }
+
+// An ant begins with `start`, and adds one of the `offers` at a time. When there are none left,
+// `cost` says what it has built. So the rules must run out of offers, or the ant never stops.
+pub trait Rules {
+  // Strengths are kept by piece, so equal pieces share what's learned about them.
+  type Piece: Key + Copy + Owned
+
+  // Whatever the rules need to know about an unfinished answer.
+  type Partial: Owned
+
+  // What `cost` can fail with. It's worked out for you.
+  type Failure
+
+  start(self) -> Self.Partial
+  offers(self, partial: Self.Partial) -> List<Offer<Self.Piece>>
+  add(self, edit partial: Self.Partial, piece: Self.Piece)
+
+  // Returns a finite number, where lower is better, or none for a dead end.
+  cost(self, partial: Self.Partial) -> F64? fails Self.Failure
+}
+
+// A finished answer, with its pieces in the order that they were chosen.
+pub data Answer<Piece> { pieces: List<Piece>, cost: F64 } where cost.is_finite()
+
+// The rules gave a number that can't be used.
+pub type BadRules = appeal(F64) | cost(F64)
+
+BadRules is Shown {
+  fn text(self) -> Text {
+    match self {
+      :appeal(appeal) => "an appeal must be 0 or more, but the rules gave {appeal}"
+      :cost(cost) => "a cost must be finite, or none for a dead end, but the rules gave {cost}"
+    }
+  }
+}
