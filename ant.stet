@@ -4,12 +4,12 @@ import ./rules { Answer, BadRules, Offer, Rules }
 import ./strengths { Choice, Strengths }
 
 // Builds an answer, or returns none if it reaches a dead end.
-pub fn build<R: Rules, E>(
+pub fn build<Piece: Key + Copy + Owned, R: Rules<Piece>, E>(
   rules: R,
-  strengths: Strengths<R.Piece>,
+  strengths: Strengths<Piece>,
   random_below: fn(Int) -> Int fails E,
-) -> Answer<R.Piece>? fails BadRules | BadRandomNumber | R.Failure | E {
-  var partial = rules.start(), pieces = List<R.Piece>()
+) -> Answer<Piece>? fails BadRules | BadRandomNumber | R.Failure | E {
+  var partial = rules.start(), pieces = List<Piece>()
   loop {
     offers = rules.offers(partial)
     if offers.is_empty() { break }

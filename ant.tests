@@ -4,10 +4,7 @@ import ./settings { Pairing, Settings }
 // Spells a word of three letters, with no letter twice in a row. It has to end in "c".
 data Spelling { appeal: F64 = 1.0, price: F64 = 1.0 }
 
-Spelling is Rules {
-  Piece = Text
-  Partial = Text
-
+Spelling is Rules<Text> {
   fn start(self) -> Text { "" }
 
   fn offers(self, word: Text) -> List<Offer<Text>> {

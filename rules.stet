@@ -6,10 +6,9 @@ pub data Offer<Piece> { piece: Piece, appeal: F64 = 1.0 }
 
 // An ant begins with `start`, and adds one of the `offers` at a time. When there are none left,
 // `cost` says what it has built. So the rules must run out of offers, or the ant never stops.
-pub trait Rules {
-  // Strengths are kept by piece, so equal pieces share what's learned about them.
-  type Piece: Key + Copy + Owned
-
+//
+// Strengths are kept by piece, so equal pieces share what's learned about them.
+pub trait Rules<Piece> {
   // Whatever the rules need to know about an unfinished answer.
   type Partial: Owned
 
@@ -17,8 +16,8 @@ pub trait Rules {
   type Failure
 
   start(self) -> Self.Partial
-  offers(self, partial: Self.Partial) -> List<Offer<Self.Piece>>
-  add(self, edit partial: Self.Partial, piece: Self.Piece)
+  offers(self, partial: Self.Partial) -> List<Offer<Piece>>
+  add(self, edit partial: Self.Partial, piece: Piece)
 
   // Returns a finite number, where lower is better, or none for a dead end.
   cost(self, partial: Self.Partial) -> F64? fails Self.Failure

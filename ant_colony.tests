@@ -1,0 +1,161 @@
+import random
+
+// Any rules at all, for up to three steps among three pieces: the table says what's allowed after
+// each partial answer, and what it costs if nothing is.
+type Few = Int where 0 <= it < 3
+type Small = Int where -2 <= it <= 2
+data Fork { allowed: List<(Few, u8)>, cost: Small? }
+data Maze { forks: List<Fork> } where forks.size > 0
+
+fn Maze.fork_after(self, path: [Int]) -> Fork {
+  var number = 0
+  for piece in path { number = number * 3 + piece + 1 }
+  @forks[number % @forks.size]
+}
+
+Maze is Rules<Int> {
+  fn start(self) -> List<Int> { [] }
+
+  fn offers(self, path: List<Int>) -> List<Offer<Int>> {
+    if path.size == 3 { return [] }
+    @fork_after(path).allowed.map(((piece, appeal)) => Offer<Int> { piece, appeal: F64(appeal) })
+  }
+
+  fn add(self, edit path: List<Int>, piece: Int) { path.push(piece) }
+  fn cost(self, path: List<Int>) -> F64? { F64(try @fork_after(path).cost) }
+}
+
+fn every_choice() -> List<Choice<Int>> {
+  var choices = List<Choice<Int>>()
+  for a in 0..3 {
+    choices.extend([:piece(a), :first(a)])
+    for b in 0..3 { choices.push(:pairing(a, b)) }
+  }
+
+  choices
+}
+
+test "the rules hold in any maze" (maze: Maze, settings: Settings, seed: Int) {
+  var rng = random.new(seed), colony = Colony<Int>.new(Settings { ..settings, ants: 3 })
+  var lowest = F64.infinity()
+  for _ in 0..8 {
+    before = copy colony
+    round = colony.run_round(maze, n => rng.below(n))
+    expect (round.best is none) == (round.dead_ends == 3)
+
+    if round.best is some(answer) {
+      for at, piece in answer.pieces {
+        expect maze.offers(copy answer.pieces[..at]).any(offer => offer.piece == piece)
+      }
+
+      expect maze.offers(answer.pieces).is_empty() and maze.cost(answer.pieces) == answer.cost
+      lowest = min(lowest, answer.cost)
+    }
+
+    expect (colony.best?.cost else F64.infinity()) == lowest
+    for choice in every_choice() {
+      strength = colony.strengths.get(choice)
+      expect settings.floor <= strength <= settings.ceiling
+      if round.best is none { expect strength <= before.strengths.get(choice) }
+    }
+  }
+}
+
+// An answer is a single door, and costs what's behind it.
+data Doors { costs: List<F64?> }
+
+Doors is Rules<Int> {
+  fn start(self) -> Int? { none }
+
+  fn offers(self, opened: Int?) -> List<Offer<Int>> {
+    if opened is none {
+      List.filled_by(@costs.size, door => Offer<Int> { piece: door })
+    } else {
+      []
+    }
+  }
+
+  fn add(self, edit opened: Int?, door: Int) { opened = door }
+  fn cost(self, opened: Int?) -> F64? { @costs[try opened] }
+}
+
+// Runs a round in which each ant draws the middle ticket of the next of `aims`. That opens the door
+// that was aimed at, as long as the doors' strengths are close.
+fn aim(edit colony: Colony<Int>, doors: Doors, aims: [Int]) -> Round<Int> {
+  var next = 0
+  colony.run_round(doors, limit => {
+    next += 1
+    limit * (2 * aims[next - 1] + 1) / (2 * doors.costs.size)
+  })
+}
+
+fn colony_of(ants: AntCount) -> Colony<Int> { Colony.new(Settings { ants, rate: 0.01 }) }
+
+test "only the round's cheapest answer is reinforced, and the first wins a tie" {
+  var colony = colony_of(4)
+  start = colony.strengths.baseline
+  round = aim(edit colony, Doors { costs: [5.0, none, -3.0, -3.0] }, [0, 1, 2, 3])
+  expect round == Round<Int> { best: Answer { pieces: [2], cost: -3.0 }, dead_ends: 1 }
+  expect colony.best == round.best and colony.rounds == 1
+  expect colony.strengths.get(:piece(2)) > start
+  expect colony.strengths.get(:piece(each(0, 1, 3))) < start
+}
+
+test "a round that does no better is learned from, but doesn't replace the best" {
+  var colony = colony_of(1)
+  doors = Doors { costs: [1.0, each(1.0, 9.0)] }
+  _ = aim(edit colony, doors, [0])
+  before = colony.strengths.get(:piece(1))
+  _ = aim(edit colony, doors, [1])
+  expect colony.best == Answer<Int> { pieces: [0], cost: 1.0 }
+  expect colony.strengths.get(:piece(1)) > before
+}
+
+test "a round of dead ends keeps the best, and everything fades" {
+  var colony = colony_of(2)
+  doors = Doors { costs: [1.0, none] }
+  _ = aim(edit colony, doors, [0, 0])
+  before = copy colony
+  expect aim(edit colony, doors, [1, 1]) == Round<Int> { best: none, dead_ends: 2 }
+  expect colony.best == before.best
+  expect every_choice().all(choice => colony.strengths.get(choice) < before.strengths.get(choice))
+}
+
+test "a piece that has long been passed over can still be chosen" {
+  var colony = Colony<Int>.new(Settings { ants: 1, rate: 1.0, floor: 5e-324 })
+  doors = Doors { costs: [2.0, 1.0] }
+  colony.run(doors, 100, _ => 0)
+  expect colony.best?.cost == 2.0 and colony.rounds == 100
+  colony.run(doors, 1, limit => limit - 1)
+  expect colony.best?.cost == 1.0
+}
+
+test "a round that fails changes nothing" {
+  var colony = colony_of(2)
+  before = copy colony
+  expect aim(edit colony, Doors { costs: [1.0, F64.nan()] }, [0, 1]) fails BadRules.cost(_)
+  expect aim(edit colony, Doors { costs: [1.0, 2.0] }, [0, 7]) fails BadRandomNumber { .. }
+  expect colony == before
+}
+
+// It offers nothing, so its only answer is the empty one.
+data Quote { price: F64? }
+data NoQuote {}
+
+Quote is Rules<Int> {
+  fn start(self) -> Bool { true }
+  fn offers(self, _partial: Bool) -> List<Offer<Int>> { [] }
+  fn add(self, edit _partial: Bool, _piece: Int) {}
+  fn cost(self, _partial: Bool) -> F64? fails NoQuote { @price else fail NoQuote {} }
+}
+
+test "an answer can be empty" {
+  var colony = colony_of(1)
+  colony.run(Quote { price: 0.0 }, 1, Random.below)
+  expect colony.best == Answer<Int> { pieces: [], cost: 0.0 }
+}
+
+test "the user's own failure reaches the user" {
+  var colony = colony_of(1)
+  expect colony.run(Quote { price: none }, 1, Random.below) fails NoQuote {}
+}
