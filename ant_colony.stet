@@ -5,6 +5,8 @@
 
 pub module
 
+import bytes { Bytes }
+import json { Json }
 import ./ant
 import ./lottery
 import ./rules as problem
@@ -36,6 +38,10 @@ pub type Colony<Piece: Key + Copy + Owned> {
   pub readonly best: Answer<Piece>? = none,
   pub readonly rounds: Size = 0,
 }
+
+// A colony can be saved in either format if its pieces can. Reading one tests its strengths.
+pub Colony<Piece: Json> is Json
+pub Colony<Piece: Bytes<For>> is Bytes
 
 // What happened in one round. `best` is none if all of its ants reached dead ends.
 pub data Round<Piece> { best: Answer<Piece>? = none, dead_ends: Size = 0 }

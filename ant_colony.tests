@@ -1,3 +1,5 @@
+import bytes
+import json
 import random
 
 // Any rules at all, for up to three steps among three pieces: the table says what's allowed after
@@ -158,4 +160,49 @@ test "an answer can be empty" {
 test "the user's own failure reaches the user" {
   var colony = colony_of(1)
   expect colony.run(Quote { price: none }, 1, Random.below) fails NoQuote {}
+}
+
+test "a saved search resumes as if it hadn't stopped" (maze: Maze, settings: Settings, seed: Int) {
+  var rng = random.new(seed), colony = Colony<Int>.new(Settings { ..settings, ants: 3 })
+  colony.run(maze, each(0, 5), n => rng.below(n))
+
+  var resumed = if each(true, false) {
+    json.decode<Colony<Int>>(json.encode(colony))
+  } else {
+    bytes.try_decode<Colony<Int>>(bytes.encode(colony)) else panic("unreadable")
+  }
+
+  var resumed_rng = json.decode<random.Rng>(json.encode(rng))
+  colony.run(maze, 5, n => rng.below(n))
+  resumed.run(maze, 5, n => resumed_rng.below(n))
+  expect resumed == colony
+}
+
+fn saved_colony() -> Text {
+  var colony = Colony<Int>.new(Settings { ants: 1, rate: 0.5, floor: 1.0, ceiling: 16.0 })
+  colony.run(Doors { costs: [7.0] }, 1, _ => 0)
+  json.encode(colony)
+}
+
+// Users keep these files, so a change here has to go on reading the old form.
+test "the saved form stays the same" {
+  expect saved_colony()
+    == `{"strengths":{`
+      + `"settings":{"ants":1,"rate":0.5,"floor":1,"ceiling":16,"pairing":"in_order"},`
+      + `"baseline":4.25,"learned":[[{"piece":0},12.25],[{"first":0},12.25]]},`
+      + `"best":{"pieces":[0],"cost":7},"rounds":1}`
+}
+
+test "a saved colony that breaks the rules is refused" {
+  (good, bad) = each(
+    ("12.25", "16.5"),
+    ("12.25", "0.5"),
+    ("4.25", "0.5"),
+    (`"floor":1`, `"floor":0`),
+    (`"floor":1`, `"floor":17`),
+    (`"ants":1`, `"ants":0`),
+    (`"rate":0.5`, `"rate":1.5`),
+  )
+
+  expect json.decode<Colony<Int>>(saved_colony().replace(good, bad)) fails json.Error { .. }
 }

@@ -1,4 +1,6 @@
 // What a colony has learned: a strength for each choice that an answer can make.
+import bytes { Bytes }
+import json { Json }
 import ./settings { Pairing, Settings }
 
 pub type Choice<Piece> =
@@ -20,6 +22,9 @@ pub type Strengths<Piece: Key + Copy + Owned> {
 }
   claim @settings.floor <= @baseline <= @settings.ceiling
   claim every _, strength in @learned { @baseline <= strength <= @settings.ceiling }
+
+pub Strengths<Piece: Json> is Json
+pub Strengths<Piece: Bytes<For>> is Bytes
 
 internal fn Strengths.new(settings: Settings) -> Strengths<Piece> {
   Strengths { settings, baseline: settings.starting_strength(), learned: Map() }
