@@ -1,7 +1,18 @@
 // One ant, which builds one answer.
 import ./lottery { BadRandomNumber }
 import ./rules { Answer, BadRules, Offer, Rules }
-import ./strengths { Choice, Strengths }
+import ./strengths { Strengths, choice_after }
+
+type Ant<Piece: Key + Copy + Owned> {
+  chosen: List<Piece> = [],
+
+  // For pairings that are `together`. With a running total, a piece that's offered at every step
+  // looks up each of its pairings once, and not once per step.
+  tallies: Map<Piece, Tally> = Map(),
+}
+
+// The total strength of a piece's pairings with the first `count` chosen pieces.
+type Tally { count: Size = 0, total: F64 = 0.0 }
 
 // Builds an answer, or returns none if it reaches a dead end.
 pub fn build<Piece: Key + Copy + Owned, R: Rules<Piece>, E>(
@@ -9,45 +20,50 @@ pub fn build<Piece: Key + Copy + Owned, R: Rules<Piece>, E>(
   strengths: Strengths<Piece>,
   random_below: fn(Int) -> Int fails E,
 ) -> Answer<Piece>? fails BadRules | BadRandomNumber | R.Failure | E {
-  var partial = rules.start(), pieces = List<Piece>()
+  var ant = Ant<Piece> {}, partial = rules.start()
   loop {
     offers = rules.offers(partial)
     if offers.is_empty() { break }
-    piece = offers[lottery.draw(weigh(offers, pieces, strengths), random_below)].piece
+    piece = offers[lottery.draw(ant.weigh(offers, strengths), random_below)].piece
     rules.add(edit partial, piece)
-    pieces.push(piece)
+    ant.chosen.push(piece)
   }
 
   cost = try rules.cost(partial)
   if not cost.is_finite() { fail BadRules.cost(cost) }
-  Answer { pieces, cost }
+  Answer { pieces: ant.chosen, cost }
 }
 
 // An offer's weight is its appeal, times its piece's strength, times the strength of its pairing
 // with what has been chosen. Each is scaled to at most 1, so that the product can't overflow.
-fn weigh<Piece: Key + Copy + Owned>(
-  offers: [Offer<Piece>],
-  chosen: [Piece],
-  strengths: Strengths<Piece>,
-) -> List<F64> fails BadRules {
+fn Ant.weigh(edit self, offers: [Offer<Piece>], strengths: Strengths<Piece>) -> List<F64>
+    fails BadRules {
   var top_appeal = 0.0
   for offer in offers {
     if offer.appeal.is_nan() or offer.appeal < 0.0 { fail :appeal(offer.appeal) }
     if offer.appeal > top_appeal { top_appeal = offer.appeal }
   }
 
-  ceiling = strengths.settings.ceiling
   offers.map(offer => {
-    alone = strengths.get(:piece(offer.piece))
+    alone = strengths.scaled(:piece(offer.piece))
     paired = match strengths.settings.pairing {
-      :unpaired => ceiling
-      :in_order | :either_way => strengths.get(choice_after(chosen, offer.piece))
+      :in_order | :either_way => strengths.scaled(choice_after(@chosen, offer.piece))
+      :together => @mean_pairing(offer.piece, strengths)
+      :unpaired => 1.0
     }
 
-    lottery.share_of(offer.appeal, top_appeal) * (alone / ceiling) * (paired / ceiling)
+    lottery.share_of(offer.appeal, top_appeal) * alone * paired
   })
 }
 
-fn choice_after<Piece: Copy>(chosen: [Piece], piece: Piece) -> Choice<Piece> {
-  if chosen.last() is some(previous) { :pairing(previous, piece) } else { :first(piece) }
+// The mean scaled strength of a piece's pairings with all those that have been chosen.
+fn Ant.mean_pairing(edit self, piece: Piece, strengths: Strengths<Piece>) -> F64 {
+  if @chosen.is_empty() { return 1.0 }
+  edit tally = @tallies.get_or_insert(piece, Tally {})
+  for partner in @chosen[tally.count..] {
+    tally.total += strengths.scaled(:pairing(partner, piece))
+  }
+
+  tally.count = @chosen.size
+  tally.total / F64(tally.count)
 }

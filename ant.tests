@@ -58,9 +58,26 @@ fn taught(pairing: Pairing, answer: [Int]) -> Strengths<Int> {
   strengths
 }
 
+fn weigh(offers: [Offer<Int>], chosen: [Int], strengths: Strengths<Int>) -> List<F64> {
+  var ant = Ant<Int> { chosen }
+  ant.weigh(offers, strengths)
+}
+
 test "a weight is the product of the appeal and both strengths" {
   offers = [Offer { piece: 1 }, Offer { piece: 2 }, Offer { piece: 3, appeal: 2.0 }]
   expect weigh(offers, [], taught(:in_order, [1, 2])) == [9.0 / 32.0, 3.0 / 32.0, 1.0 / 16.0]
   expect weigh(offers, [3, 1], taught(:in_order, [1, 2])) == [3.0 / 32.0, 9.0 / 32.0, 1.0 / 16.0]
   expect weigh(offers, [1], taught(:unpaired, [1, 2])) == [3.0 / 8.0, 3.0 / 8.0, 1.0 / 4.0]
+}
+
+test "pieces that go together are weighed by their mean pairing with all that were chosen" {
+  strengths = taught(:together, [1, 2, 3])
+  var ant = Ant<Int> {}
+  expect ant.weigh([Offer { piece: 1 }], strengths) == [0.75]
+  ant.chosen.push(3)
+  expect ant.weigh([Offer { piece: 1 }], strengths) == [0.75 * 0.75]
+
+  // The piece isn't offered for a while, and is then offered twice.
+  ant.chosen.extend([7, 2, 8])
+  expect ant.weigh([Offer { piece: 1 }, Offer { piece: 1 }], strengths) == [0.75 * 0.5, 0.75 * 0.5]
 }

@@ -10,6 +10,8 @@ pub type Pairing =
   | in_order
   // The same, but a then b counts as b then a, as on roads that are as long in both directions.
   | either_way
+  // Any two pieces, in any order, as in picking a team.
+  | together
   // None do, so only single pieces are learned, as in packing a bag.
   | unpaired
 

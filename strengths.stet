@@ -6,7 +6,8 @@ import ./settings { Pairing, Settings }
 pub type Choice<Piece> =
   // The piece is somewhere in the answer.
   | piece(Piece)
-  // The answer begins with the piece, which has nothing before it to pair with.
+  // The answer begins with the piece, which has nothing before it to pair with. This is only
+  // learned where pairings are between neighbors.
   | first(Piece)
   // The second piece is paired with the first.
   | pairing(Piece, Piece)
@@ -36,6 +37,11 @@ pub fn Strengths.get(self, choice: Choice<Piece>) -> F64 {
   @learned.get(choice) else @baseline
 }
 
+// A choice's strength as a share of the ceiling.
+internal fn Strengths.scaled(self, choice: Choice<Piece>) -> F64 {
+  @get(choice) / @settings.ceiling
+}
+
 // Reinforces the choices that these pieces make, and fades all others.
 internal fn Strengths.learn_from(edit self, pieces: [Piece]) {
   chosen = choices_in(pieces, @settings.pairing)
@@ -59,14 +65,24 @@ fn choices_in<Piece: Copy>(pieces: [Piece], pairing: Pairing) -> List<Choice<Pie
   var choices = List<Choice<Piece>>()
   for at, piece in pieces {
     choices.push(:piece(piece))
-    if pairing == :unpaired { continue }
-    if at == 0 {
-      choices.push(:first(piece))
-    } else {
-      choices.push(:pairing(pieces[at - 1], piece))
-      if pairing == :either_way { choices.push(:pairing(piece, pieces[at - 1])) }
+    match pairing {
+      :in_order => choices.push(choice_after(pieces[..at], piece))
+      :either_way => {
+        choices.push(choice_after(pieces[..at], piece))
+        if at > 0 { choices.push(:pairing(piece, pieces[at - 1])) }
+      }
+      :together => for earlier in pieces[..at] {
+        choices.push(:pairing(earlier, piece))
+        choices.push(:pairing(piece, earlier))
+      }
+      :unpaired => {}
     }
   }
 
   choices
+}
+
+// The choice to put `piece` straight after those that have been chosen.
+internal fn choice_after<Piece: Copy>(chosen: [Piece], piece: Piece) -> Choice<Piece> {
+  if chosen.last() is some(previous) { :pairing(previous, piece) } else { :first(piece) }
 }

@@ -20,6 +20,14 @@ test "a pairing that goes either way is learned in both directions" {
   expect strengths.get(:pairing(1, 3)) == 4.25
 }
 
+test "pieces that go together are all paired with each other" {
+  var strengths = halving(:together)
+  strengths.learn_from([1, 2, 3])
+  (a, b) = (each(1..=4), each(1..=4))
+  expect strengths.get(:pairing(a, b)) == if a != b and a != 4 and b != 4 { 12.25 } else { 4.25 }
+  expect strengths.get(:first(a)) == 4.25
+}
+
 test "without pairings, only pieces are learned" {
   var strengths = halving(:unpaired)
   strengths.learn_from([1, 2])
