@@ -24,7 +24,7 @@ pub data Settings {
   rate: Rate = 0.1,
 
   // The further apart these are, the less often the ants stray from what they've learned.
-  floor: Strength = 0.01,
+  floor: Strength = 0.003,
   ceiling: Strength = 1.0,
 
   pairing: Pairing = :in_order,
