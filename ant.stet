@@ -1,6 +1,6 @@
 // One ant, which builds one answer.
 import ./lottery { BadRandomNumber }
-import ./rules { Answer, BadRules, Offer, Rules }
+import ./rules { Answer, BadRules, Offer, Rules, is_valid_answer, partial_after, were_offered }
 import ./strengths { Strengths, choice_after }
 
 type Ant<Piece: Key + Copy + Owned> {
@@ -20,8 +20,13 @@ pub fn build<Piece: Key + Copy + Owned, R: Rules<Piece>, E>(
   strengths: Strengths<Piece>,
   random_below: fn(Int) -> Int fails E,
 ) -> Answer<Piece>? fails BadRules | BadRandomNumber | R.Failure | E {
+  claim if succeeds and result is some(answer) { is_valid_answer(rules, answer) }
+
   var ant = Ant<Piece> {}, partial = rules.start()
   loop {
+    invariant identical(partial, partial_after(rules, ant.chosen))
+    invariant were_offered(rules, ant.chosen)
+
     offers = rules.offers(partial)
     if offers.is_empty() { break }
     piece = offers[lottery.draw(ant.weigh(offers, strengths), random_below)].piece

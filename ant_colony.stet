@@ -58,6 +58,10 @@ pub fn Colony.run<Piece: Key + Copy + Owned, R: Rules<Piece>, E>(
   rounds: Size,
   random_below: fn(Int) -> Int fails E,
 ) fails BadRules | BadRandomNumber | R.Failure | E {
+  claim if succeeds { @rounds == old @rounds + rounds }
+  claim is_no_worse(@best, old @best)
+  claim if is_valid(rules, old @best) { is_valid(rules, @best) }
+
   for _ in 0..rounds { _ = @run_round(rules, random_below) }
 }
 
@@ -68,6 +72,34 @@ pub fn Colony.run_round<Piece: Key + Copy + Owned, R: Rules<Piece>, E>(
   rules: R,
   random_below: fn(Int) -> Int fails E,
 ) -> Round<Piece> fails BadRules | BadRandomNumber | R.Failure | E {
+  claim if succeeds { @rounds == old @rounds + 1 } else { identical(self, old self) }
+  claim identical(@strengths.settings, old @strengths.settings)
+
+  // The round's best is a real answer, and it's only missing if every ant reached a dead end.
+  claim if succeeds { is_valid(rules, result.best) }
+  claim if succeeds {
+    (result.best is none) == (result.dead_ends == @strengths.settings.ants)
+  }
+
+  // The colony keeps the better of its old best and the round's.
+  claim if succeeds {
+    is_no_worse(@best, old @best) and is_no_worse(@best, result.best)
+  }
+
+  claim if succeeds { identical(@best, old @best) or identical(@best, result.best) }
+
+  // Only that answer's choices can gain, so a dead end earns nothing.
+  claim if succeeds {
+    every choice: Choice<Piece> {
+      if result.best is some(winner)
+          and learning.makes_choice(winner.pieces, @strengths.settings.pairing, choice) {
+        @strengths.get(choice) >= (old @strengths).get(choice)
+      } else {
+        @strengths.get(choice) <= (old @strengths).get(choice)
+      }
+    }
+  }
+
   var round = Round<Piece> {}
   for _ in 0..@strengths.settings.ants {
     match ant.build(rules, @strengths, random_below) {
@@ -89,4 +121,12 @@ pub fn Colony.run_round<Piece: Key + Copy + Owned, R: Rules<Piece>, E>(
 
 fn beats<Piece>(answer: Answer<Piece>, best: Answer<Piece>?) -> Bool {
   if best is some(other) { answer.cost < other.cost } else { true }
+}
+
+spec fn is_no_worse<Piece>(best: Answer<Piece>?, other: Answer<Piece>?) -> Bool {
+  if other is some(rival) { best is some(answer) and answer.cost <= rival.cost } else { true }
+}
+
+spec fn is_valid<Piece: Key, R: Rules<Piece>>(rules: R, best: Answer<Piece>?) -> Bool {
+  if best is some(answer) { problem.is_valid_answer(rules, answer) } else { true }
 }

@@ -70,13 +70,18 @@ fn holder_of(tickets: [Int], number: Int) -> Int? {
   none
 }
 
-// Whatever the weights are, each entrant has a number that's in range and wins.
-pub proof fn everyone_can_win(weights: [F64], entrant: Int) {
+// A law about `draw`, which is only here for its claim: whatever the weights are, an entrant wins
+// if the number of its first ticket comes up, and that number is one that can be drawn.
+pub fn can_win(weights: [F64], entrant: Int) -> Bool fails BadRandomNumber {
   require 0 <= entrant < weights.size
 
-  spec tickets = deal_tickets(weights)
-  spec number = tickets[..entrant].sum()
+  claim succeeds and result
 
-  claim 0 <= number < tickets.sum()
-  claim if number <= Int.max_value() { holder_of(tickets, number) == entrant }
+  tickets = deal_tickets(weights)
+  first_ticket = tickets[..entrant].sum()
+  prove 0 <= first_ticket < tickets.sum()
+  prove first_ticket < tickets[..entrant + 1].sum()
+  prove every earlier in 0..entrant { tickets[..earlier + 1].sum() <= first_ticket }
+  prove every later in entrant + 1..tickets.size { first_ticket < tickets[..later].sum() }
+  draw(weights, limit => if first_ticket < limit { first_ticket } else { -1 }) == entrant
 }

@@ -10,7 +10,7 @@ pub data Offer<Piece> { piece: Piece, appeal: F64 = 1.0 }
 // Strengths are kept by piece, so equal pieces share what's learned about them.
 pub trait Rules<Piece> {
   // Whatever the rules need to know about an unfinished answer.
-  type Partial: Owned
+  type Partial: Copy + Owned
 
   // What `cost` can fail with. It's worked out for you.
   type Failure
@@ -36,4 +36,28 @@ BadRules is Shown {
       :cost(cost) => "a cost must be finite, or none for a dead end, but the rules gave {cost}"
     }
   }
+}
+
+// What the rules make of these pieces, added in order.
+pub spec fn partial_after<Piece, R: Rules<Piece>>(rules: R, pieces: [Piece]) -> R.Partial {
+  if pieces.size == 0 { return rules.start() }
+  var partial = partial_after(rules, pieces[..pieces.size - 1])
+  rules.add(edit partial, pieces[pieces.size - 1])
+  partial
+}
+
+// Whether each piece was on offer at the step where it was chosen.
+pub spec fn were_offered<Piece: Key, R: Rules<Piece>>(rules: R, pieces: [Piece]) -> Bool {
+  every at in 0..pieces.size {
+    any offer in rules.offers(partial_after(rules, pieces[..at])) { offer.piece == pieces[at] }
+  }
+}
+
+// Whether the rules allow this answer, agree that it's finished and isn't a dead end, and give it
+// this cost.
+pub spec fn is_valid_answer<Piece: Key, R: Rules<Piece>>(rules: R, answer: Answer<Piece>) -> Bool {
+  partial = partial_after(rules, answer.pieces)
+  were_offered(rules, answer.pieces)
+    and rules.offers(partial).size == 0
+    and (rules.cost(partial) catch _ { none }) == answer.cost
 }

@@ -44,39 +44,89 @@ internal fn Strengths.scaled(self, choice: Choice<Piece>) -> F64 {
 
 // Reinforces the choices that these pieces make, and fades all others.
 internal fn Strengths.learn_from(edit self, pieces: [Piece]) {
+  claim identical(@settings, old @settings)
+  claim every choice: Choice<Piece> {
+    if makes_choice(pieces, @settings.pairing, choice) {
+      @get(choice) >= (old self).get(choice)
+    } else {
+      @get(choice) <= (old self).get(choice)
+    }
+  }
+
   chosen = choices_in(pieces, @settings.pairing)
   baseline = @settings.faded(@baseline)
   var learned = Map<Choice<Piece>, F64>()
 
   // A choice that has faded to the baseline is forgotten, so a long search doesn't keep growing.
   for choice, strength in @learned {
+    invariant every kept, now in learned { baseline <= now <= @get(kept) }
+
     faded = @settings.faded(strength)
     if faded > baseline { learned[choice] = faded }
   }
 
-  for choice in chosen { learned[choice] = @settings.reinforced(@get(choice)) }
+  for done, choice in chosen {
+    invariant every _, now in learned { baseline <= now <= @settings.ceiling }
+    invariant every other: Choice<Piece> {
+      if chosen[..done].has(other) {
+        learned.get(other) is some(now) and now >= @get(other)
+      } else {
+        (learned.get(other) else baseline) <= @get(other)
+      }
+    }
+
+    learned[choice] = @settings.reinforced(@get(choice))
+  }
 
   @baseline = baseline
   @learned = learned
 }
 
 // Lists the choices that an answer makes. One that's made twice is listed twice.
-fn choices_in<Piece: Copy>(pieces: [Piece], pairing: Pairing) -> List<Choice<Piece>> {
+fn choices_in<Piece: Key + Copy>(pieces: [Piece], pairing: Pairing) -> List<Choice<Piece>> {
+  claim every choice: Choice<Piece> { result.has(choice) == makes_choice(pieces, pairing, choice) }
+
   var choices = List<Choice<Piece>>()
-  for at, piece in pieces {
-    choices.push(:piece(piece))
-    match pairing {
-      :in_order => choices.push(choice_after(pieces[..at], piece))
-      :either_way => {
-        choices.push(choice_after(pieces[..at], piece))
-        if at > 0 { choices.push(:pairing(piece, pieces[at - 1])) }
-      }
-      :together => for earlier in pieces[..at] {
-        choices.push(:pairing(earlier, piece))
-        choices.push(:pairing(piece, earlier))
-      }
-      :unpaired => {}
+  for at in 0..pieces.size {
+    invariant every choice: Choice<Piece> {
+      choices.has(choice) == any step in 0..at { is_made_at(step, pieces, pairing, choice) }
     }
+
+    choices.append(choices_at(at, pieces, pairing))
+  }
+
+  choices
+}
+
+// Lists the choices that are made by adding the piece at this position.
+fn choices_at<Piece: Key + Copy>(
+  at: Size,
+  pieces: [Piece],
+  pairing: Pairing,
+) -> List<Choice<Piece>> {
+  require at < pieces.size
+
+  claim every choice: Choice<Piece> {
+    result.has(choice) == is_made_at(at, pieces, pairing, choice)
+  }
+
+  piece = pieces[at]
+  var choices: List<Choice<Piece>> = [:piece(piece)]
+  match pairing {
+    :in_order => choices.push(choice_after(pieces[..at], piece))
+    :either_way => {
+      choices.push(choice_after(pieces[..at], piece))
+      if at > 0 { choices.push(:pairing(piece, pieces[at - 1])) }
+    }
+    :together => for done, earlier in pieces[..at] {
+      invariant every choice: Choice<Piece> {
+        choices.has(choice) == (choice == :piece(piece) or joins(choice, piece, pieces[..done]))
+      }
+
+      choices.push(:pairing(earlier, piece))
+      choices.push(:pairing(piece, earlier))
+    }
+    :unpaired => {}
   }
 
   choices
@@ -85,4 +135,39 @@ fn choices_in<Piece: Copy>(pieces: [Piece], pairing: Pairing) -> List<Choice<Pie
 // The choice to put `piece` straight after those that have been chosen.
 internal fn choice_after<Piece: Copy>(chosen: [Piece], piece: Piece) -> Choice<Piece> {
   if chosen.last() is some(previous) { :pairing(previous, piece) } else { :first(piece) }
+}
+
+// Whether an answer with these pieces makes this choice.
+pub spec fn makes_choice<Piece: Key>(
+  pieces: [Piece],
+  pairing: Pairing,
+  choice: Choice<Piece>,
+) -> Bool {
+  any at in 0..pieces.size { is_made_at(at, pieces, pairing, choice) }
+}
+
+// Whether the choice is made by adding the piece at this position.
+spec fn is_made_at<Piece: Key>(
+  at: Int,
+  pieces: [Piece],
+  pairing: Pairing,
+  choice: Choice<Piece>,
+) -> Bool {
+  require 0 <= at < pieces.size
+
+  match choice {
+    :piece(piece) => pieces[at] == piece
+    :first(piece) => pairing is :in_order | :either_way and at == 0 and pieces[0] == piece
+    :pairing(a, b) => match pairing {
+      :in_order => at > 0 and pieces[at - 1] == a and pieces[at] == b
+      :either_way => at > 0 and joins(choice, pieces[at], [pieces[at - 1]])
+      :together => joins(choice, pieces[at], pieces[..at])
+      :unpaired => false
+    }
+  }
+}
+
+// Whether the choice pairs this piece with one of the others, in either order.
+spec fn joins<Piece: Key>(choice: Choice<Piece>, piece: Piece, others: [Piece]) -> Bool {
+  choice is :pairing(a, b) and ((a == piece and others.has(b)) or (b == piece and others.has(a)))
 }

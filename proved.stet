@@ -1,0 +1,25 @@
+// This file is only here for its proofs, and the package's users can't import it.
+//
+// Generic code is proved for the types that the package gives it. So this gives it rules that are
+// read from tables, which can describe any finite problem, and any list of random numbers.
+import ./ant_colony { Colony, Offer, Rules }
+
+// Each partial answer has a number, and the empty one's is 0.
+pub data AnyRules {
+  offered: Map<Int, List<Offer<Int>>>,
+  next: Map<(Int, Int), Int>,
+  costs: Map<Int, F64>,
+}
+
+AnyRules is Rules<Int> {
+  fn start(self) -> Int { 0 }
+  fn offers(self, partial: Int) -> List<Offer<Int>> { @offered.get(partial) else [] }
+  fn add(self, edit partial: Int, piece: Int) { partial = @next.get((partial, piece)) else partial }
+  fn cost(self, partial: Int) -> F64? { @costs.get(partial) }
+}
+
+pub data OutOfNumbers {}
+
+pub fn search(edit colony: Colony<Int>, rules: AnyRules, rounds: Size, edit numbers: List<Int>) {
+  colony.run(rules, rounds, _ => numbers.pop() else fail OutOfNumbers {})
+}
