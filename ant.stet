@@ -25,7 +25,7 @@ pub fn build<Piece: Key + Copy + Owned, R: Rules<Piece>, E>(
   var ant = Ant<Piece> {}, partial = rules.start()
   loop {
     invariant identical(partial, partial_after(rules, ant.chosen))
-    invariant were_offered(rules, ant.chosen)
+    invariant were_offered(rules, ant.chosen)  // Each pass adds only a piece that's on offer.
 
     offers = rules.offers(partial)
     if offers.is_empty() { break }

@@ -61,8 +61,6 @@ fn holder_of(tickets: [Int], number: Int) -> Int? {
   if number < 0 { return none }
   var dealt = 0
   for holder, count in tickets {
-    invariant dealt == tickets[..holder].sum() and dealt <= number
-
     dealt += count
     if number < dealt { return holder }
   }
@@ -79,9 +77,10 @@ pub fn can_win(weights: [F64], entrant: Int) -> Bool fails BadRandomNumber {
 
   tickets = deal_tickets(weights)
   first_ticket = tickets[..entrant].sum()
-  prove 0 <= first_ticket < tickets.sum()
-  prove first_ticket < tickets[..entrant + 1].sum()
+
+  // No other entrant holds that ticket.
   prove every earlier in 0..entrant { tickets[..earlier + 1].sum() <= first_ticket }
   prove every later in entrant + 1..tickets.size { first_ticket < tickets[..later].sum() }
+
   draw(weights, limit => if first_ticket < limit { first_ticket } else { -1 }) == entrant
 }

@@ -87,13 +87,7 @@ fn choices_in<Piece: Key + Copy>(pieces: [Piece], pairing: Pairing) -> List<Choi
   claim every choice: Choice<Piece> { result.has(choice) == makes_choice(pieces, pairing, choice) }
 
   var choices = List<Choice<Piece>>()
-  for at in 0..pieces.size {
-    invariant every choice: Choice<Piece> {
-      choices.has(choice) == any step in 0..at { is_made_at(step, pieces, pairing, choice) }
-    }
-
-    choices.append(choices_at(at, pieces, pairing))
-  }
+  for at in 0..pieces.size { choices.append(choices_at(at, pieces, pairing)) }
 
   choices
 }
@@ -118,11 +112,7 @@ fn choices_at<Piece: Key + Copy>(
       choices.push(choice_after(pieces[..at], piece))
       if at > 0 { choices.push(:pairing(piece, pieces[at - 1])) }
     }
-    :together => for done, earlier in pieces[..at] {
-      invariant every choice: Choice<Piece> {
-        choices.has(choice) == (choice == :piece(piece) or joins(choice, piece, pieces[..done]))
-      }
-
+    :together => for earlier in pieces[..at] {
       choices.push(:pairing(earlier, piece))
       choices.push(:pairing(piece, earlier))
     }
