@@ -41,9 +41,18 @@ BadRules is Shown {
 // What the rules make of these pieces, added in order.
 pub spec fn partial_after<Piece, R: Rules<Piece>>(rules: R, pieces: [Piece]) -> R.Partial {
   if pieces.size == 0 { return rules.start() }
-  var partial = partial_after(rules, pieces[..pieces.size - 1])
-  rules.add(edit partial, pieces[pieces.size - 1])
-  partial
+  with_piece(rules, partial_after(rules, pieces[..pieces.size - 1]), pieces[pieces.size - 1])
+}
+
+// If a spec function called `add` itself, every user would have to prove that theirs can't panic.
+fn with_piece<Piece, R: Rules<Piece>>(
+  rules: R,
+  take partial: R.Partial,
+  piece: Piece,
+) -> R.Partial {
+  var extended = partial
+  rules.add(edit extended, piece)
+  extended
 }
 
 // Whether each piece was on offer at the step where it was chosen.
