@@ -16,3 +16,16 @@ SPEC.md leaves these open. Each says what the package does today.
 5. The best cost never rises, and it's the cost that I gave for the best answer.
 6. A round strengthens the choices in its best answer, and lets all the others fade.
 7. A search that I save and resume goes on exactly as if it hadn't stopped.
+
+## Other rules
+- Of answers that cost the same, the first one found is kept.
+- A choice that an answer makes several times is reinforced once.
+- How much a choice gains doesn't depend on the cost, so costs can have any scale or sign.
+- A piece that's offered twice in one step has both chances.
+- A step with a single offer takes no random number.
+- Offers that all have no appeal count as equally appealing. Beside an infinite appeal, a finite
+  one counts as none.
+- If nothing is offered at the start, the answer is the empty one, unless `cost` calls it a dead end.
+- With `:together`, a piece's pairing strength is its mean with all the pieces chosen so far.
+  `:first` is only learned with `:in_order` and `:either_way`.
+- A colony's settings are fixed when it's made, and its best answer isn't costed again on resuming.

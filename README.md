@@ -1,2 +1,98 @@
 # ant_colony
-A Stet package for ant colony optimization. SPEC.md says what it's for.
+Ant colony optimization for Stet. It suits problems where a valid answer is easy to build piece by piece, and hard to alter without breaking it, such as routes, schedules, packings and teams.
+
+You say which pieces are allowed next, how appealing each looks, and what a finished answer costs. Each round builds many answers, strengthens the choices in the best one, and lets the rest fade. You get the best answer, the learned strengths, and a state that you can save and resume. It's a heuristic, so the best answer found may not be the best there is.
+
+## Using it
+Add it with `stet add DIR me/ant_colony`, where DIR is this folder. This program packs a bag:
+
+```stet
+import random
+import me/ant_colony { Colony, Offer, Rules, Settings }
+
+data Item { name: Text, kilos: Int, value: Int }
+data Packing { items: List<Item>, max_kilos: Int }
+
+// A piece is an Item, and a partial answer is the list of those that are packed.
+Packing is Rules<Item> {
+  fn start(self) -> List<Item> { [] }
+
+  fn offers(self, bag: List<Item>) -> List<Offer<Item>> {
+    room = @max_kilos - bag.sum(item => item.kilos)
+    allowed = @items.filter(item => item.kilos <= room and not bag.has(item))
+    allowed.map(item => Offer { piece: item, appeal: F64(item.value) / F64(item.kilos) })
+  }
+
+  fn add(self, edit bag: List<Item>, item: Item) { bag.push(item) }
+
+  // Lower is better, so a value counts as a negative cost.
+  fn cost(self, bag: List<Item>) -> F64? { -F64(bag.sum(item => item.value)) }
+}
+
+fn main() {
+  packing = Packing {
+    items: [
+      Item { name: "tent", kilos: 6, value: 60 },
+      Item { name: "stove", kilos: 5, value: 45 },
+      Item { name: "food", kilos: 5, value: 40 },
+    ],
+    max_kilos: 10,
+  }
+
+  var rng = random.new(1), colony = Colony<Item>.new(Settings { pairing: :unpaired })
+  colony.run(packing, 50, n => rng.below(n))
+  if colony.best is some(best) {
+    Console.print("{best.pieces.map(item => item.name).sorted().join(" and ")}: {-best.cost}")
+  }
+}
+```
+It prints `food and stove: 85`. demo/main.stet plans a round trip, shows its progress, saves and resumes the search, and prints what was learned.
+
+## Your rules
+| Member | What it does |
+|-|-|
+| `start()` | Returns an empty partial answer, of any type that you like. |
+| `offers(partial)` | Lists the pieces that are allowed next, each with an appeal from 0 to infinity. An empty list ends the answer, and it's the only thing that does, so your offers have to run out. |
+| `add(edit partial, piece)` | Adds the piece that was chosen. |
+| `cost(partial)` | Returns the finished answer's cost, or none if it's a dead end. It may fail with an error of your own. |
+
+A piece can be anything that can be a Map's key. To learn where a piece belongs, put the place in it, as in `(slot, job)`. To let an answer stop early, offer a piece that means "stop".
+
+An offer's chance is in proportion to its appeal, times its piece's strength, times the strength of its pairing with what came before. To make appeals count for more, square them. An offer with no appeal is a last resort, with about one chance in four billion against the favorite.
+
+## The colony
+| Name | What it does |
+|-|-|
+| `run(rules, rounds, random_below)` | Runs more rounds. `random_below(n)` gives a number from 0 to n - 1, where n may be far above 2^32. |
+| `run_round(rules, random_below)` | Runs one round, and returns its `best` answer and its count of `dead_ends`. |
+| `best` | The cheapest answer so far, with its `pieces` and `cost`, or none. |
+| `rounds` | How many rounds have been run. |
+| `strengths.get(choice)` | The strength of `:piece(a)`, `:pairing(a, b)` or `:first(a)`. |
+| `strengths.learned` | A Map of the choices that stand out. All others have `strengths.baseline`. |
+
+To resume, call `run` again with the same rules. If your pieces can be written as JSON or bytes, so can a colony, as in `json.encode(colony)`. Save your generator too, if the resumed search has to match one that never stopped.
+
+A round fails with `BadRules` if an appeal is negative or NaN or a cost isn't finite, and with `BadRandomNumber` if a random number is out of range.
+
+| Setting | Default | What it does |
+|-|-|-|
+| `ants` | 20 | How many answers a round tries to build. |
+| `rate` | 0.1 | How fast strengths move, above 0 and up to 1. A lower rate searches longer before it settles. |
+| `floor`, `ceiling` | 0.003, 1 | The limits on a strength, which starts halfway between them. Raise the floor if the search settles too soon. |
+| `pairing` | `:in_order` | What counts as a pairing: a piece and the next one (`:in_order`), the same in both directions (`:either_way`), any two pieces (`:together`), or nothing (`:unpaired`). |
+
+Time goes with the number of offers. With every unvisited town on offer, a round of 20 ants took 3 ms for 100 towns, and 225 ms for 1,000. On a large problem, offer just the most promising pieces. Choices that have faded are forgotten, so a long search doesn't keep growing.
+
+## What's proved
+- An answer has only pieces that your rules offered at that step. It's finished, it isn't a dead end, and its cost is the one that your rules give it.
+- Every strength is between the floor and the ceiling.
+- Whatever the weights in a draw are, each offer has a random number that picks it.
+- Only the choices in the answer that a round reports as its best can get stronger, and those never get weaker. So a dead end earns nothing.
+- The best cost never rises, and is never above that of a round's best.
+- A round that fails leaves the colony as it was.
+
+The code is generic, and the proofs are checked for Int pieces, with the demo's rules and with tables that can describe any finite problem (proved.stet). They assume that the rules give the same result each time they're asked, and cover the calls that return.
+
+These are only tested: that a round's best is its cheapest answer, how far strengths move, how offers are weighed, that good rules don't make a round fail, that a saved search resumes exactly, and that learning beats guessing.
+
+These are checked at run time: appeals, costs and random numbers, and the settings and strengths of a saved colony as it's read. Making a Settings that's out of range panics.
