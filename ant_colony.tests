@@ -206,3 +206,9 @@ test "a saved colony that breaks the rules is refused" {
 
   expect json.decode<Colony<Int>>(saved_colony().replace(good, bad)) fails json.Error { .. }
 }
+
+test "a failure says what was wrong" {
+  expect "{BadRules.appeal(-1.5)}" == "an appeal must be 0 or more, but the rules gave -1.5"
+  expect "{BadRules.cost(F64.nan())}".starts_with("a cost must be finite, or none for a dead end")
+  expect "{BadRandomNumber { number: 9, limit: 9 }}" == "the random number 9 isn't from 0 to 8"
+}
