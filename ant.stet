@@ -22,14 +22,23 @@ pub fn build<Piece: Key + Copy + Owned, R: Rules<Piece>, E>(
 ) -> Answer<Piece>? fails BadRules | BadRandomNumber | R.Failure | E {
   claim if succeeds and result is some(answer) { is_valid_answer(rules, answer) }
 
+  // Each choice is among all that the rules offer at that step, and `can_choose` shows that any of
+  // those can win. The answer is made of the winners.
+  claim before Ant<Piece>.choose(chooser, among) {
+    identical(among, rules.offers(partial_after(rules, chooser.chosen)))
+  }
+
+  claim if succeeds and result is some(answer) { answer.pieces == winners<Piece>() }
+
   var ant = Ant<Piece> {}, partial = rules.start()
   loop {
     invariant identical(partial, partial_after(rules, ant.chosen))
     invariant were_offered(rules, ant.chosen)  // Each pass adds only a piece that's on offer.
+    invariant ant.chosen == winners<Piece>()
 
     offers = rules.offers(partial)
     if offers.is_empty() { break }
-    piece = offers[lottery.draw(ant.weigh(offers, strengths), random_below)].piece
+    piece = ant.choose(offers, strengths, random_below)
     rules.add(edit partial, piece)
     ant.chosen.push(piece)
   }
@@ -39,10 +48,24 @@ pub fn build<Piece: Key + Copy + Owned, R: Rules<Piece>, E>(
   Answer { pieces: ant.chosen, cost }
 }
 
+// Holds a draw among the offers, and returns the piece that wins.
+fn Ant.choose<Piece: Key + Copy + Owned, E>(
+  edit self,
+  offers: [Offer<Piece>],
+  strengths: Strengths<Piece>,
+  random_below: fn(Int) -> Int fails E,
+) -> Piece fails BadRules | BadRandomNumber | E {
+  require offers.size > 0
+
+  offers[lottery.draw(@weigh(offers, strengths), random_below)].piece
+}
+
 // An offer's weight is its appeal, times its piece's strength, times the strength of its pairing
 // with what has been chosen. Each is scaled to at most 1, so that the product can't overflow.
 fn Ant.weigh(edit self, offers: [Offer<Piece>], strengths: Strengths<Piece>) -> List<F64>
     fails BadRules {
+  claim if succeeds { result.size == offers.size }
+
   var top_appeal = 0.0
   for offer in offers {
     if offer.appeal.is_nan() or offer.appeal < 0.0 { fail :appeal(offer.appeal) }
@@ -71,4 +94,28 @@ fn Ant.mean_pairing(edit self, piece: Piece, strengths: Strengths<Piece>) -> F64
 
   tally.count = @chosen.size
   tally.total / F64(tally.count)
+}
+
+// The pieces that `choose` has returned so far, in order.
+spec fn winners<Piece: Key + Copy + Owned>() -> [Piece] {
+  Ant<Piece>.choose.calls.filter_map(call => call.result)
+}
+
+// A law about `choose`, which is only here for its claim: whatever has been chosen and learned,
+// each offer has a random number that picks it.
+pub fn can_choose<Piece: Key + Copy + Owned>(
+  ant: Ant<Piece>,
+  offers: [Offer<Piece>],
+  strengths: Strengths<Piece>,
+  wanted: Int,
+) -> Bool fails BadRules | BadRandomNumber {
+  require 0 <= wanted < offers.size
+  require offers.all(offer => offer.appeal >= 0.0)
+
+  claim succeeds and result
+
+  var scout = copy ant, chooser = copy ant
+  ticket = lottery.first_ticket(scout.weigh(offers, strengths), wanted)
+  piece = chooser.choose(offers, strengths, limit => if ticket < limit { ticket } else { -1 })
+  piece == offers[wanted].piece
 }

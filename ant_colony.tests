@@ -132,6 +132,14 @@ test "a piece that has long been passed over can still be chosen" {
   expect colony.best?.cost == 1.0
 }
 
+test "each of a great many offers can be chosen" {
+  doors = Doors { costs: List.filled_by(1000, door => some(F64(door))) }
+  for door in 0..1000 {
+    var colony = colony_of(1)
+    expect aim(edit colony, doors, [door]).best == Answer<Int> { pieces: [door], cost: F64(door) }
+  }
+}
+
 test "a round that fails changes nothing" {
   var colony = colony_of(2)
   before = copy colony

@@ -75,12 +75,24 @@ pub fn can_win(weights: [F64], entrant: Int) -> Bool fails BadRandomNumber {
 
   claim succeeds and result
 
+  ticket = first_ticket(weights, entrant)
+  draw(weights, limit => if ticket < limit { ticket } else { -1 }) == entrant
+}
+
+// Returns the lowest random number by which this entrant wins. Only laws need it.
+pub fn first_ticket(weights: [F64], entrant: Int) -> Int {
+  // A plain `require` would let a law panic for an entrant that was left out, and so still hold.
+  proved require 0 <= entrant < weights.size
+
+  claim holder_of(deal_tickets(weights), result) == entrant
+  claim result < deal_tickets(weights).sum()
+
   tickets = deal_tickets(weights)
-  first_ticket = tickets[..entrant].sum()
+  first = tickets[..entrant].sum()
 
   // No other entrant holds that ticket.
-  prove every earlier in 0..entrant { tickets[..earlier + 1].sum() <= first_ticket }
-  prove every later in entrant + 1..tickets.size { first_ticket < tickets[..later].sum() }
+  prove every earlier in 0..entrant { tickets[..earlier + 1].sum() <= first }
+  prove every later in entrant + 1..tickets.size { first < tickets[..later].sum() }
 
-  draw(weights, limit => if first_ticket < limit { first_ticket } else { -1 }) == entrant
+  first
 }
