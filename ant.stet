@@ -1,6 +1,8 @@
 // One ant, which builds one answer.
 import ./lottery { BadRandomNumber }
-import ./rules { Answer, BadRules, Offer, Rules, is_valid_answer, partial_after, were_offered }
+import ./rules {
+  Answer, BadRules, Offer, Rules, is_dead_end, is_valid_answer, partial_after, were_offered,
+}
 import ./strengths { Strengths, choice_after }
 
 type Ant<Piece: Key + Copy + Owned> {
@@ -29,6 +31,9 @@ pub fn build<Piece: Key + Copy + Owned, R: Rules<Piece>, E>(
   }
 
   claim if succeeds and result is some(answer) { answer.pieces == winners<Piece>() }
+
+  // An ant is only given up if the rules call what it built a dead end.
+  claim if succeeds { (result is none) == is_dead_end(rules, winners<Piece>()) }
 
   var ant = Ant<Piece> {}, partial = rules.start()
   loop {

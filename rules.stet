@@ -70,3 +70,9 @@ pub spec fn is_valid_answer<Piece: Key, R: Rules<Piece>>(rules: R, answer: Answe
     and rules.offers(partial).size == 0
     and (rules.cost(partial) catch _ { none }) == answer.cost
 }
+
+// Whether the rules have nothing more to offer after these pieces, and give them no cost.
+pub spec fn is_dead_end<Piece, R: Rules<Piece>>(rules: R, pieces: [Piece]) -> Bool {
+  partial = partial_after(rules, pieces)
+  rules.offers(partial).size == 0 and ((rules.cost(partial) is none) catch _ { false })
+}
