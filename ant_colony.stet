@@ -81,12 +81,33 @@ pub fn Colony.run_round<Piece: Key + Copy + Owned, R: Rules<Piece>, E>(
     (result.best is none) == (result.dead_ends == @strengths.settings.ants)
   }
 
-  // The colony keeps the better of its old best and the round's.
+  // Every ant runs under these rules and the colony's strengths, and `dead_ends` counts just those
+  // that reached one.
+  claim before ant.build<Piece, R>(its_rules, its_strengths) {
+    identical(its_rules, rules) and identical(its_strengths, old @strengths)
+  }
+
+  claim if succeeds { ant.build<Piece, R>.calls.size == @strengths.settings.ants }
+  claim if succeeds {
+    result.dead_ends == ant.build<Piece, R>.calls.count(call => call.result is some(none))
+  }
+
+  // The round's best is an answer that one of its ants built, and none built a cheaper one.
+  claim if succeeds {
+    any ant.build<Piece, R> returned built { identical(built, result.best) }
+  }
+
+  claim if succeeds {
+    every ant.build<Piece, R> returned built { is_no_worse(result.best, built) }
+  }
+
+  // The colony keeps the better of its old best and the round's, and the old one if they tie.
   claim if succeeds {
     is_no_worse(@best, old @best) and is_no_worse(@best, result.best)
   }
 
   claim if succeeds { identical(@best, old @best) or identical(@best, result.best) }
+  claim if succeeds and is_no_worse(old @best, result.best) { identical(@best, old @best) }
 
   // Only that answer's choices can gain, so a dead end earns nothing.
   claim if succeeds {
