@@ -62,6 +62,19 @@ pub fn Colony.run<Piece: Key + Copy + Owned, R: Rules<Piece>, E>(
   claim is_no_worse(@best, old @best)
   claim if is_valid(rules, old @best) { is_valid(rules, @best) }
 
+  // Even if it fails, the colony is just as the last round that succeeded left it.
+  claim @rounds
+    == old @rounds + Colony<Piece>.run_round.calls.count(call => call.result is not none)
+  claim if @rounds == old @rounds { identical(self, old self) }
+  claim every Colony<Piece>.run_round(left) returned _ {
+    left.rounds < @rounds or identical(self, left)
+  }
+
+  // No round's best is lost, and the first failure ends the run and reaches the caller.
+  claim every Colony<Piece>.run_round returned round { is_no_worse(@best, round.best) }
+  claim before Colony<Piece>.run_round { Colony<Piece>.run_round never failed }
+  claim fails == (Colony<Piece>.run_round failed _)
+
   for _ in 0..rounds { _ = @run_round(rules, random_below) }
 }
 

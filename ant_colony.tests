@@ -148,6 +148,29 @@ test "a round that fails changes nothing" {
   expect colony == before
 }
 
+data OutOfNumbers {}
+
+test "a run that fails keeps the rounds before that one, and can go on" (seed: Int) {
+  doors = Doors { costs: [3.0, none, 1.0, 2.0] }
+  finished = each(0, 1, 4)
+  var rng = random.new(seed), expected = colony_of(2)
+  expected.run(doors, finished, n => rng.below(n))
+
+  // Each ant takes one number, so they run out at the next round's first ant or its second.
+  var same_rng = random.new(seed), colony = colony_of(2), numbers_left = 2 * finished + each(0, 1)
+  expect colony.run(doors, 5, n => {
+    numbers_left -= 1
+    if numbers_left < 0 { fail OutOfNumbers {} }
+    same_rng.below(n)
+  }) fails OutOfNumbers {}
+
+  expect colony == expected and colony.rounds == finished and numbers_left == -1
+
+  expected.run(doors, 2, _ => 0)
+  colony.run(doors, 2, _ => 0)
+  expect colony == expected and colony.rounds == finished + 2
+}
+
 // It offers nothing, so its only answer is the empty one.
 data Quote { price: F64? }
 data NoQuote {}
