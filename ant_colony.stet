@@ -134,6 +134,16 @@ pub fn Colony.run_round<Piece: Key + Copy + Owned, R: Rules<Piece>, E>(
     }
   }
 
+  // Each strength moves by just what the settings say.
+  claim if succeeds {
+    every choice: Choice<Piece> {
+      is_in_best = result.best is some(winner)
+        and learning.makes_choice(winner.pieces, @strengths.settings.pairing, choice)
+      @strengths.get(choice)
+        == @strengths.settings.strength_after((old @strengths).get(choice), is_in_best)
+    }
+  }
+
   var round = Round<Piece> {}
   for _ in 0..@strengths.settings.ants {
     match ant.build(rules, @strengths, random_below) {

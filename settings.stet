@@ -39,6 +39,7 @@ internal fn Settings.starting_strength(self) -> F64 {
 
 internal fn Settings.faded(self, strength: F64) -> F64 {
   claim if @floor <= strength <= @ceiling { @floor <= result <= strength }
+  claim if @floor <= strength <= @ceiling { result == @strength_after(strength, false) }
 
   (strength * (1.0 - @rate)).clamp(@floor, strength)
 }
@@ -46,6 +47,25 @@ internal fn Settings.faded(self, strength: F64) -> F64 {
 // The clamp only undoes rounding.
 internal fn Settings.reinforced(self, strength: F64) -> F64 {
   claim if @floor <= strength <= @ceiling { strength <= result <= @ceiling }
+  claim if @floor <= strength <= @ceiling { result == @strength_after(strength, true) }
 
   (strength + (@ceiling - strength) * @rate).clamp(strength, @ceiling)
+}
+
+// What a round should make of a strength, as the comment on `rate` says.
+internal spec fn Settings.strength_after(self, strength: F64, is_in_best: Bool) -> F64 {
+  if is_in_best {
+    min(strength + (@ceiling - strength) * @rate, @ceiling)
+  } else {
+    max(strength * (1.0 - @rate), @floor)
+  }
+}
+
+// Rounding doesn't keep a strength from moving, unless the rate or the limits are extreme.
+pub proof fn strengths_move(settings: Settings, strength: F64) {
+  require settings.rate >= 1e-6
+  require 1e-50 <= settings.floor <= strength <= settings.ceiling <= 1e50
+
+  claim if strength > settings.floor { settings.faded(strength) < strength }
+  claim if strength <= 0.999999 * settings.ceiling { settings.reinforced(strength) > strength }
 }

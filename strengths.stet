@@ -53,6 +53,11 @@ internal fn Strengths.learn_from(edit self, pieces: [Piece]) {
     }
   }
 
+  claim every choice: Choice<Piece> {
+    is_made = makes_choice(pieces, @settings.pairing, choice)
+    @get(choice) == @settings.strength_after((old self).get(choice), is_made)
+  }
+
   chosen = choices_in(pieces, @settings.pairing)
   baseline = @settings.faded(@baseline)
   var learned = Map<Choice<Piece>, F64>()
@@ -60,6 +65,13 @@ internal fn Strengths.learn_from(edit self, pieces: [Piece]) {
   // A choice that has faded to the baseline is forgotten, so a long search doesn't keep growing.
   for choice, strength in @learned {
     invariant every kept, now in learned { baseline <= now <= @get(kept) }
+    invariant every other: Choice<Piece> {
+      if _rest.has(other) {
+        not learned.has(other)
+      } else {
+        (learned.get(other) else baseline) == @settings.strength_after(@get(other), false)
+      }
+    }
 
     faded = @settings.faded(strength)
     if faded > baseline { learned[choice] = faded }
@@ -73,6 +85,11 @@ internal fn Strengths.learn_from(edit self, pieces: [Piece]) {
       } else {
         (learned.get(other) else baseline) <= @get(other)
       }
+    }
+
+    invariant every other: Choice<Piece> {
+      (learned.get(other) else baseline)
+        == @settings.strength_after(@get(other), chosen[..done].has(other))
     }
 
     learned[choice] = @settings.reinforced(@get(choice))

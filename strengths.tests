@@ -13,6 +13,16 @@ test "an answer's choices gain, and the rest fade" {
   for choice in faded { expect strengths.get(choice) == 4.25 }
 }
 
+// At a rate of a half, a rate can't be told from what it leaves.
+test "the rate is the share that's lost, or the share of the way to the ceiling that's gained" {
+  var strengths = Strengths<Int>.new(Settings { rate: 0.25, floor: 4.0, ceiling: 12.0 })
+  expect strengths.get(:piece(1)) == 8.0
+  for (gained, faded) in [(9.0, 6.0), (9.75, 4.5), (10.3125, 4.0)] {
+    strengths.learn_from([1])
+    expect strengths.get(:piece(1)) == gained and strengths.get(:piece(2)) == faded
+  }
+}
+
 test "a pairing that goes either way is learned in both directions" {
   var strengths = halving(:either_way)
   strengths.learn_from([1, 2, 3])
@@ -50,27 +60,53 @@ test "strengths stop at the floor and the ceiling, and faded ones are forgotten"
 
 type Few = Int where 0 <= it < 3
 
-test "strengths agree with a full table" (answers: List<List<Few>>, is_two_way: Bool) {
-  var strengths = halving(if is_two_way { :either_way } else { :in_order })
-  var singles = [8.5; 3], firsts = [8.5; 3], pairs = [[8.5; 3]; 3]
+test "strengths agree with a full table" (answers: List<List<Few>>, generated: Settings) {
+  limits = each(
+    generated,
+    Settings {},
+    Settings { rate: 0.5, floor: 1.0, ceiling: 16.0 },
+    Settings { rate: 0.3, floor: 2.0, ceiling: 5.0 },
+    Settings { rate: 1.0, floor: 5e-324, ceiling: F64.max_value() },
+    Settings { floor: 2.0, ceiling: 2.0 },
+  )
+
+  settings = Settings { ..limits, pairing: each(Pairing.all) }
+  var strengths = Strengths<Int>.new(settings)
+  start = settings.floor + (settings.ceiling - settings.floor) / 2.0
+  var singles = [start; 3], firsts = [start; 3], pairs = [[start; 3]; 3]
   for answer in answers {
     strengths.learn_from(answer.map(piece => Int(piece)))
     for a in 0..3 {
-      singles[a] = next_strength(singles[a], answer.any(piece => piece == a))
-      firsts[a] = next_strength(firsts[a], answer.size > 0 and answer[0] == a)
+      is_first = settings.pairing is :in_order | :either_way and answer.size > 0 and answer[0] == a
+      singles[a] = next_strength(settings, singles[a], answer.any(piece => piece == a))
+      firsts[a] = next_strength(settings, firsts[a], is_first)
       expect strengths.get(:piece(a)) == singles[a] and strengths.get(:first(a)) == firsts[a]
 
       for b in 0..3 {
-        is_paired = follows(answer, a, b) or (is_two_way and follows(answer, b, a))
-        pairs[a][b] = next_strength(pairs[a][b], is_paired)
+        pairs[a][b] =
+          next_strength(settings, pairs[a][b], are_paired(answer, settings.pairing, a, b))
         expect strengths.get(:pairing(a, b)) == pairs[a][b]
       }
     }
   }
 }
 
-fn next_strength(strength: F64, is_chosen: Bool) -> F64 {
-  if is_chosen { strength + (16.0 - strength) / 2.0 } else { max(strength / 2.0, 1.0) }
+fn next_strength(settings: Settings, strength: F64, is_chosen: Bool) -> F64 {
+  if is_chosen {
+    min(strength + (settings.ceiling - strength) * settings.rate, settings.ceiling)
+  } else {
+    max(strength * (1.0 - settings.rate), settings.floor)
+  }
+}
+
+fn are_paired(answer: [Few], pairing: Pairing, a: Int, b: Int) -> Bool {
+  match pairing {
+    :in_order => follows(answer, a, b)
+    :either_way => follows(answer, a, b) or follows(answer, b, a)
+    :together if a == b => answer.count(piece => piece == a) >= 2
+    :together => answer.any(piece => piece == a) and answer.any(piece => piece == b)
+    :unpaired => false
+  }
 }
 
 fn follows(answer: [Few], earlier: Int, later: Int) -> Bool {
