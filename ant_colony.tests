@@ -1,4 +1,5 @@
 import bytes
+import codec
 import json
 import random
 
@@ -223,6 +224,27 @@ test "the saved form stays the same" {
       + `"baseline":4.25,"learned":[[{"piece":0},12.25],[{"first":0},12.25]]},`
       + `"best":{"pieces":[0],"cost":7},"rounds":1}`
 }
+
+const saved_hex = "833814ed80cdd982df3064db4100e20000000000001c4001830e13ba75d1c8856521e4322a"
+  + "4a5b77fab4e20000000000003040e2000000000000e03fc0c88801e2000000000000f03fe2"
+  + "000000000000114064c1400600e20000000000802840c1c09000e20000000000802840"
+
+fn read_hex(hex: Str) -> Colony<Int>? {
+  bytes.try_decode<Colony<Int>>(codec.from_hex(hex) else panic("that isn't hex"))
+}
+
+test "a colony that an earlier version saved as bytes can be read" {
+  expect read_hex(saved_hex) == json.decode<Colony<Int>>(saved_colony())
+}
+
+test "saved bytes that break the rules are refused" {
+  // These are a learned strength, the baseline, the floor, the rate and the best cost.
+  (good, bad) = each((12.25, 16.5), (4.25, 0.5), (1.0, 0.0), (0.5, 1.5), (7.0, F64.infinity()))
+  damaged = saved_hex.replace(hex_of(good), hex_of(each(bad, F64.nan())))
+  expect read_hex(damaged) is none
+}
+
+fn hex_of(number: F64) -> Text { codec.hex(number.bits().le_bytes()) }
 
 test "a saved colony that breaks the rules is refused" {
   (good, bad) = each(
