@@ -2,6 +2,8 @@
 //
 // Generic code is proved for the types that the package gives it. So this gives it rules that are
 // read from tables, which can describe any finite problem, and any list of random numbers.
+import bytes
+import json
 import ./ant_colony { Colony, Offer, Rules }
 
 // Each partial answer has a number, and the empty one's is 0.
@@ -22,4 +24,10 @@ pub data OutOfNumbers {}
 
 pub fn search(edit colony: Colony<Int>, rules: AnyRules, rounds: Size, edit numbers: List<Int>) {
   colony.run(rules, rounds, _ => numbers.pop() else fail OutOfNumbers {})
+}
+
+// A colony reads back just as it was saved, in either format.
+pub proof fn reads_back(colony: Colony<Int>) {
+  claim json.is_copy(json.try_decode<Colony<Int>>(json.encode(colony)), colony)
+  claim bytes.is_copy(bytes.try_decode<Colony<Int>>(bytes.encode(colony)), colony)
 }
