@@ -69,6 +69,7 @@ fn Ant.choose<Piece: Key + Copy + Owned, E>(
 // with what has been chosen. Each is scaled to at most 1, so that the product can't overflow.
 fn Ant.weigh(edit self, offers: [Offer<Piece>], strengths: Strengths<Piece>) -> List<F64>
     fails BadRules {
+  claim fails == offers.any(offer => not (offer.appeal >= 0.0))
   claim if succeeds { result.size == offers.size }
 
   var top_appeal = 0.0

@@ -26,6 +26,24 @@ pub fn search(edit colony: Colony<Int>, rules: AnyRules, rounds: Size, edit numb
   colony.run(rules, rounds, _ => numbers.pop() else fail OutOfNumbers {})
 }
 
+// A search is never refused if its appeals, costs and random numbers are all in range.
+pub fn search_in_range(
+  edit colony: Colony<Int>,
+  rules: AnyRules,
+  rounds: Size,
+  edit numbers: List<Int>,
+) {
+  require every _, offers in rules.offered {
+    every offer in offers { offer.appeal >= 0.0 }
+  }
+
+  require every _, cost in rules.costs { cost.is_finite() }
+
+  claim succeeds
+
+  colony.run(rules, rounds, limit => (numbers.pop() else 0).floor_mod(limit))
+}
+
 // A colony reads back just as it was saved, in either format.
 pub proof fn reads_back(colony: Colony<Int>) {
   claim json.is_copy(json.try_decode<Colony<Int>>(json.encode(colony)), colony)
