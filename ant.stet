@@ -78,7 +78,7 @@ fn Ant.weigh(edit self, offers: [Offer<Piece>], strengths: Strengths<Piece>) -> 
     if offer.appeal > top_appeal { top_appeal = offer.appeal }
   }
 
-  offers.map(offer => {
+  weights = offers.map(offer => {
     alone = strengths.scaled(:piece(offer.piece))
     paired = match strengths.settings.pairing {
       :in_order | :either_way => strengths.scaled(choice_after(@chosen, offer.piece))
@@ -88,6 +88,39 @@ fn Ant.weigh(edit self, offers: [Offer<Piece>], strengths: Strengths<Piece>) -> 
 
     lottery.share_of(offer.appeal, top_appeal) * alone * paired
   })
+
+  if weights.any(weight => weight >= least_safe_weight) { return weights }
+
+  // Under a very low floor, the products can all underflow and lose their proportions. Logarithms
+  // are slower, but keep them.
+  logs = offers.map(offer => @log_weight(offer, top_appeal, strengths))
+  top_log = logs.max_by(log => log) else return []
+  logs.map(log => (log - top_log).exp())
+}
+
+// If the heaviest weight is at least this, one that underflows is too light to count beside it.
+const least_safe_weight = 1e-280
+
+// The logarithm of an offer's weight, apart from a factor that all of a step's offers share.
+fn Ant.log_weight(self, offer: Offer<Piece>, top_appeal: F64, strengths: Strengths<Piece>) -> F64 {
+  appeal = if offer.appeal == top_appeal { 0.0 } else { offer.appeal.ln() - top_appeal.ln() }
+  alone = strengths.get(:piece(offer.piece)).ln()
+  paired = match strengths.settings.pairing {
+    :in_order | :either_way => strengths.get(choice_after(@chosen, offer.piece)).ln()
+    :together => {
+      pairings = @chosen.map(partner => strengths.get(:pairing(partner, offer.piece)))
+      log_mean(pairings) else 0.0
+    }
+    :unpaired => 0.0
+  }
+
+  appeal + alone + paired
+}
+
+// The logarithm of the mean of some positive numbers, even if their sum would overflow.
+fn log_mean(numbers: [F64]) -> F64? {
+  largest = try numbers.max_by(number => number)
+  largest.ln() + (numbers.sum(number => number / largest) / F64(numbers.size)).ln()
 }
 
 // The mean scaled strength of a piece's pairings with all those that have been chosen.

@@ -1,5 +1,6 @@
 import random
 import ./settings { Pairing, Settings }
+import ./strengths { Choice }
 
 // Spells a word of three letters, with no letter twice in a row. It has to end in "c".
 data Spelling { appeal: F64 = 1.0, price: F64 = 1.0 }
@@ -80,4 +81,66 @@ test "pieces that go together are weighed by their mean pairing with all that we
   // The piece isn't offered for a while, and is then offered twice.
   ant.chosen.extend([7, 2, 8])
   expect ant.weigh([Offer { piece: 1 }, Offer { piece: 1 }], strengths) == [0.75 * 0.5, 0.75 * 0.5]
+}
+
+type Few = Int where 0 <= it < 3
+type Appeal = F64 where it >= 0.0
+data Step { offers: List<(Few, Appeal)>, chosen: Few }
+
+test "an offer's chance is in proportion to its appeal and strengths, whatever the settings" (
+  generated: Settings,
+  answers: List<List<Few>>,
+  steps: List<Step>,
+) {
+  limits = each(
+    generated,
+    Settings { rate: 0.3 },
+    Settings { rate: 1.0, floor: 1e-160 },
+    Settings { rate: 1.0, floor: 5e-324, ceiling: F64.max_value() },
+  )
+  var strengths = Strengths<Int>.new(Settings { ..limits, pairing: each(Pairing.all) })
+  for answer in answers { strengths.learn_from(answer.map(piece => Int(piece))) }
+
+  var ant = Ant<Int> {}
+  for step in steps {
+    offers = step.offers.map(((piece, appeal)) => Offer<Int> { piece, appeal })
+    weights = ant.weigh(offers, strengths)
+    logs = offers.map(offer => plain_log_weight(offer, offers, ant.chosen, strengths))
+    favorite = logs.find_max_by(log => log) else continue
+    for at, weight in weights {
+      // A draw can't tell weights apart that are any closer than this.
+      share = lottery.share_of(weight, weights[favorite])
+      expect (share - (logs[at] - logs[favorite]).exp()).abs() < 1e-10
+    }
+
+    ant.chosen.push(step.chosen)
+  }
+}
+
+// The logarithm of an offer's weight, by the rules in README.md and NOTES.md.
+fn plain_log_weight(
+  offer: Offer<Int>,
+  offers: [Offer<Int>],
+  chosen: [Int],
+  strengths: Strengths<Int>,
+) -> F64 {
+  appeal = if offers.any(other => not other.appeal.is_finite()) {
+    if offer.appeal.is_finite() { 0.0 } else { 1.0 }
+  } else if offers.all(other => other.appeal == 0.0) {
+    1.0
+  } else {
+    offer.appeal
+  }
+
+  pairings: List<Choice<Int>> = match strengths.settings.pairing {
+    :unpaired => []
+    :together => chosen.map(partner => Choice<Int>.pairing(partner, offer.piece))
+    :in_order | :either_way if chosen.is_empty() => [:first(offer.piece)]
+    :in_order | :either_way => [:pairing(chosen[chosen.size - 1], offer.piece)]
+  }
+
+  unpaired = appeal.ln() + strengths.get(:piece(offer.piece)).ln()
+  logs = pairings.map(pairing => strengths.get(pairing).ln())
+  top = logs.max_by(log => log) else return unpaired
+  unpaired + top + (logs.sum(log => (log - top).exp()) / F64(logs.size)).ln()
 }

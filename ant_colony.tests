@@ -133,6 +133,17 @@ test "a piece that has long been passed over can still be chosen" {
   expect colony.best?.cost == 1.0
 }
 
+test "an offer with no appeal stays a last resort once all have faded to a very low floor" {
+  // Both pieces lead to dead ends, and then both lead to answers.
+  start = Fork { allowed: [(0, 0), (1, 1)], cost: none }
+  closed = Fork { allowed: [], cost: none }
+  open = Fork { allowed: [], cost: 1 }
+  var colony = Colony<Int>.new(Settings { ants: 1, rate: 0.5, floor: 1e-200 })
+  colony.run(Maze { forks: [start, closed, closed] }, 700, _ => 0)
+  round = colony.run_round(Maze { forks: [start, open, open] }, limit => limit / 1_000_000)
+  expect round.best == Answer<Int> { pieces: [1], cost: 1.0 }
+}
+
 test "each of a great many offers can be chosen" {
   doors = Doors { costs: List.filled_by(1000, door => some(F64(door))) }
   for door in 0..1000 {
