@@ -47,6 +47,9 @@ pub Colony<Piece: Bytes<For>> is Bytes
 pub data Round<Piece> { best: Answer<Piece>? = none, dead_ends: Size = 0 }
 
 pub fn Colony.new(settings: Settings = Settings {}) -> Colony<Piece> {
+  claim result.best is none and result.rounds == 0 and result.strengths.learned.is_empty()
+  claim identical(result.strengths.settings, settings)
+
   Colony { strengths: Strengths.new(settings) }
 }
 

@@ -7,29 +7,57 @@ import json
 import ./ant_colony { Colony, Offer, Rules }
 
 // Each partial answer has a number, and the empty one's is 0.
-pub data AnyRules {
-  offered: Map<Int, List<Offer<Int>>>,
-  next: Map<(Int, Int), Int>,
+pub data AnyRules<Piece: Key + Copy + Owned> {
+  offered: Map<Int, List<Offer<Piece>>>,
+  next: Map<(Int, Piece), Int>,
   costs: Map<Int, F64>,
+
+  // The answers for which `cost` fails.
+  uncostable: Set<Int>,
 }
 
-AnyRules is Rules<Int> {
+pub data CostFailed {}
+
+AnyRules<Piece: Key + Copy + Owned> is Rules<Piece> {
   fn start(self) -> Int { 0 }
-  fn offers(self, partial: Int) -> List<Offer<Int>> { @offered.get(partial) else [] }
-  fn add(self, edit partial: Int, piece: Int) { partial = @next.get((partial, piece)) else partial }
-  fn cost(self, partial: Int) -> F64? { @costs.get(partial) }
+  fn offers(self, partial: Int) -> List<Offer<Piece>> { @offered.get(partial) else [] }
+
+  fn add(self, edit partial: Int, piece: Piece) {
+    partial = @next.get((partial, piece)) else partial
+  }
+
+  fn cost(self, partial: Int) -> F64? fails CostFailed {
+    if @uncostable.has(partial) { fail CostFailed {} }
+    @costs.get(partial)
+  }
 }
 
 pub data OutOfNumbers {}
 
-pub fn search(edit colony: Colony<Int>, rules: AnyRules, rounds: Size, edit numbers: List<Int>) {
+pub fn search(
+  edit colony: Colony<Int>,
+  rules: AnyRules<Int>,
+  rounds: Size,
+  edit numbers: List<Int>,
+) {
+  colony.run(rules, rounds, _ => numbers.pop() else fail OutOfNumbers {})
+}
+
+pub data Record { name: Text, place: (Int, Int) }
+
+pub fn search_records(
+  edit colony: Colony<Record>,
+  rules: AnyRules<Record>,
+  rounds: Size,
+  edit numbers: List<Int>,
+) {
   colony.run(rules, rounds, _ => numbers.pop() else fail OutOfNumbers {})
 }
 
 // A search is never refused if its appeals, costs and random numbers are all in range.
 pub fn search_in_range(
   edit colony: Colony<Int>,
-  rules: AnyRules,
+  rules: AnyRules<Int>,
   rounds: Size,
   edit numbers: List<Int>,
 ) {
@@ -38,6 +66,7 @@ pub fn search_in_range(
   }
 
   require every _, cost in rules.costs { cost.is_finite() }
+  require rules.uncostable.is_empty()
 
   claim succeeds
 
