@@ -104,6 +104,16 @@ test "only the round's cheapest answer is reinforced, and the first wins a tie" 
   expect colony.strengths.get(:piece(each(0, 1, 3))) < start
 }
 
+test "a round reports the first of its cheapest answers" (costs: [Small?; 3], aims: List<Few>) {
+  if aims.is_empty() { return }
+  doors = Doors { costs: costs.map(cost => cost.map(whole => F64(whole))) }
+  answers = aims.filter_map(door => Answer<Int> { pieces: [door], cost: try doors.costs[door] })
+  var colony = colony_of(aims.size)
+  round = aim(edit colony, doors, aims.map(door => Int(door)))
+  expect round.best == answers.sorted_by(answer => answer.cost).first()
+  expect round.dead_ends == aims.size - answers.size
+}
+
 test "a round that does no better is learned from, but doesn't replace the best" {
   var colony = colony_of(1)
   doors = Doors { costs: [1.0, each(1.0, 9.0)] }
@@ -183,6 +193,24 @@ test "a run that fails keeps the rounds before that one, and can go on" (seed: I
   expect colony == expected and colony.rounds == finished + 2
 }
 
+test "a step with a single offer takes no random number" {
+  var colony = colony_of(1)
+  expect colony.run(Doors { costs: [1.0] }, 1, _ => fail OutOfNumbers {}) succeeds
+}
+
+test "a piece that's offered twice has both chances" {
+  end = Fork { allowed: [], cost: 1 }
+  maze = Maze { forks: [Fork { allowed: [(0, 1), (1, 1), (0, 1)], cost: none }, end, end] }
+  var wins = [0; 2]
+  for part in 0..30 {
+    var colony = colony_of(1)
+    round = colony.run_round(maze, limit => limit * (2 * part + 1) / 60)
+    if round.best is some(answer) { wins[answer.pieces[0]] += 1 }
+  }
+
+  expect wins == [20, 10]
+}
+
 // It offers nothing, so its only answer is the empty one.
 data Quote { price: F64? }
 data NoQuote {}
@@ -198,6 +226,11 @@ test "an answer can be empty" {
   var colony = colony_of(1)
   colony.run(Quote { price: 0.0 }, 1, Random.below)
   expect colony.best == Answer<Int> { pieces: [], cost: 0.0 }
+}
+
+test "an empty answer can be a dead end" {
+  var colony = colony_of(2)
+  expect colony.run_round(Doors { costs: [] }, Random.below) == Round<Int> { dead_ends: 2 }
 }
 
 test "the user's own failure reaches the user" {
@@ -275,4 +308,9 @@ test "a failure says what was wrong" {
   expect "{BadRules.appeal(-1.5)}" == "an appeal must be 0 or more, but the rules gave -1.5"
   expect "{BadRules.cost(F64.nan())}".starts_with("a cost must be finite, or none for a dead end")
   expect "{BadRandomNumber { number: 9, limit: 9 }}" == "the random number 9 isn't from 0 to 8"
+}
+
+test "the defaults are those in README.md" {
+  expect Colony<Int>.new().strengths.settings
+    == Settings { ants: 20, rate: 0.1, floor: 0.003, ceiling: 1.0, pairing: :in_order }
 }
