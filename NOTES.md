@@ -21,6 +21,9 @@ SPEC.md leaves these open. Each says what the package does today.
 - Of answers that cost the same, the first one found is kept.
 - A choice that an answer makes several times is reinforced once.
 - How much a choice gains doesn't depend on the cost, so costs can have any scale or sign.
+- Strengths are floats, so a move that's too small to represent doesn't happen. A strength may stop
+  just short of the ceiling, and a rate below about 1e-16 learns nothing.
+- No offer has less than about one chance in four billion against its step's favorite.
 - A piece that's offered twice in one step has both chances.
 - A step with a single offer takes no random number.
 - Offers that all have no appeal count as equally appealing. Beside an infinite appeal, a finite

@@ -85,14 +85,19 @@ Time goes with the number of offers. With every unvisited town on offer, a round
 
 ## What's proved
 - An answer has only pieces that your rules offered at that step. It's finished, it isn't a dead end, and its cost is the one that your rules give it.
+- Every offer of a step is in that step's draw, and has a random number that picks it, whatever has been learned. An answer is made of the pieces that won.
+- An ant counts as a dead end just when your rules call what it built one.
+- A round runs all of its ants, and its best is the cheapest answer that they built.
 - Every strength is between the floor and the ceiling.
-- Whatever the weights in a draw are, each offer has a random number that picks it.
-- Only the choices in the answer that a round reports as its best can get stronger, and those never get weaker. So a dead end earns nothing.
-- The best cost never rises, and is never above that of a round's best.
-- A round that fails leaves the colony as it was.
+- In a round, each choice in the best answer gains `rate` of its distance to the ceiling, and every other loses `rate` of its strength, down to the floor. So a dead end earns nothing.
+- Rounding doesn't stall that. A fading strength that's above the floor falls, and a gaining one rises unless it's within a millionth of the ceiling. This is proved for a rate of at least 1e-6, and limits from 1e-50 to 1e50.
+- The best cost never rises, and is never above that of a round's best. A later round that only ties doesn't replace the best answer.
+- A round that fails leaves the colony as it was. `run` stops there, fails too, and keeps the rounds before it.
+- `run` doesn't fail if your appeals, costs and random numbers are in range, and your own code doesn't fail.
+- A colony that's saved as JSON or bytes reads back as it was.
 
-The code is generic, and the proofs are checked for Int pieces, with the demo's rules and with tables that can describe any finite problem (proved.stet). They assume that the rules give the same result each time they're asked, and cover the calls that return.
+The code is generic, and the proofs are checked with the demo's rules and with tables that can describe any finite problem (proved.stet), for Int pieces and for one kind of record. Three are for Int pieces alone: that every offer has a number that picks it, that `run` doesn't fail, and that a colony reads back. The proofs assume that the rules give the same result each time they're asked, and that your code runs no colony inside a round. They cover the calls that return, so they don't rule out a panic, or an ant that never stops.
 
-These are only tested: that a round's best is its cheapest answer, how far strengths move, how offers are weighed, that good rules don't make a round fail, that a saved search resumes exactly, and that learning beats guessing.
+These are only tested: that an offer's chance is in proportion to its appeal and strengths, that your random numbers reach the draw unchanged, that strengths start halfway, that the first ant wins a tie within a round, that faded choices are forgotten, that a resumed search goes on exactly as an unbroken one would (with numbers, texts, records, pairs, variants, optionals and lists as pieces), that learning beats guessing, and the example above.
 
 These are checked at run time: appeals, costs and random numbers, and the settings and strengths of a saved colony as it's read. Making a Settings that's out of range panics.
