@@ -50,6 +50,11 @@ test "a choice that's made twice gains once" {
   expect strengths.get(:piece(1)) == 12.25 and strengths.get(:pairing(1, 1)) == 12.25
 }
 
+test "a long answer with few kinds of piece lists few choices" {
+  pieces = List.filled_by(2000, at => at % 4)
+  expect choices_in(pieces, :together).size <= 3 * pieces.size
+}
+
 test "strengths stop at the floor and the ceiling, and faded ones are forgotten" {
   var strengths = halving(:unpaired)
   strengths.learn_from([1])
