@@ -1,0 +1,59 @@
+// Checks that a round's time goes with the number of offers, and not with the square of an answer's
+// length. One long answer has to take about as long as many short ones with as many offers in all.
+import ant_colony { Colony, Offer, Pairing, Rules, Settings }
+import random
+
+const short_length = 50
+const long_length = 8000
+
+// They should take the same time. Work that's quadratic makes the long one about 100 times slower.
+const max_slowdown = 10
+
+// Fills a crate with `length` pieces, each of any of four kinds.
+data Crate { length: Size }
+
+Crate is Rules<Int> {
+  fn start(self) -> Int { 0 }
+
+  fn offers(self, packed: Int) -> List<Offer<Int>> {
+    if packed == @length { return [] }
+    List.filled_by(4, piece => Offer<Int> { piece })
+  }
+
+  fn add(self, edit packed: Int, _piece: Int) { packed += 1 }
+  fn cost(self, _packed: Int) -> F64? { 0.0 }
+}
+
+// Times as many searches as it takes for their crates to add up to a long one. It returns the best
+// of a few tries, so that a busy machine doesn't fail the check.
+fn time_searches(crate: Crate, settings: Settings) -> Duration {
+  var rng = random.new(1), fastest = 24h
+  for _ in 0..5 {
+    started = Clock.monotonic()
+    for _ in 0..long_length / crate.length {
+      var colony = Colony<Int>.new(settings)
+      colony.run(crate, 2, n => rng.below(n))
+    }
+
+    fastest = min(fastest, Clock.monotonic() - started)
+  }
+
+  fastest
+}
+
+fn keeps_pace(settings: Settings) -> Bool {
+  short = time_searches(Crate { length: short_length }, settings)
+  long = time_searches(Crate { length: long_length }, settings)
+  if long <= short * max_slowdown { return true }
+  Console.print("{settings}: a long answer took {long}, and short ones took {short} in all")
+  false
+}
+
+fn main() -> u8 {
+  var code: u8 = 0
+  for pairing in Pairing.all {
+    if not keeps_pace(Settings { ants: 1, pairing }) { code = 1 }
+  }
+
+  code
+}
