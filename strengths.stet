@@ -99,44 +99,61 @@ internal fn Strengths.learn_from(edit self, pieces: [Piece]) {
   @learned = learned
 }
 
-// Lists the choices that an answer makes. One that's made twice is listed twice.
-fn choices_in<Piece: Key + Copy>(pieces: [Piece], pairing: Pairing) -> List<Choice<Piece>> {
+// Lists the choices that an answer makes. One that's made twice may be listed twice.
+fn choices_in<Piece: Key + Copy + Owned>(pieces: [Piece], pairing: Pairing) -> List<Choice<Piece>> {
   claim every choice: Choice<Piece> { result.has(choice) == makes_choice(pieces, pairing, choice) }
 
-  var choices = List<Choice<Piece>>()
-  for at in 0..pieces.size { choices.append(choices_at(at, pieces, pairing)) }
+  var choices = List<Choice<Piece>>(), seen = Set<Piece>()
+  for at, piece in pieces {
+    invariant every choice: Choice<Piece> {
+      choices.has(choice) == any made in 0..at { is_made_at(made, pieces, pairing, choice) }
+    }
+
+    invariant every a: Piece {
+      seen.has(a) == (pairing is :together and pieces[..at].has(a))
+    }
+
+    invariant every a in seen {
+      every b in seen { a == b or choices.has(:pairing(a, b)) }
+    }
+
+    spec before = choices
+    choices.push(:piece(piece))
+    match pairing {
+      :in_order => choices.push(choice_after(pieces[..at], piece))
+      :either_way => {
+        choices.push(choice_after(pieces[..at], piece))
+        if at > 0 { choices.push(:pairing(piece, pieces[at - 1])) }
+      }
+
+      // A piece that comes again has already been paired with all the others that were seen.
+      :together if seen.has(piece) => choices.push(:pairing(piece, piece))
+      :together => {
+        choices.append(pairings_with(piece, seen.keys()))
+        seen.add(piece)
+      }
+      :unpaired => {}
+    }
+
+    prove every choice: Choice<Piece> {
+      choices.has(choice) == (before.has(choice) or is_made_at(at, pieces, pairing, choice))
+    }
+  }
 
   choices
 }
 
-// Lists the choices that are made by adding the piece at this position.
-fn choices_at<Piece: Key + Copy>(
-  at: Size,
-  pieces: [Piece],
-  pairing: Pairing,
-) -> List<Choice<Piece>> {
-  require at < pieces.size
+// Lists a piece's pairings with each of the others, in both orders.
+fn pairings_with<Piece: Key + Copy>(piece: Piece, others: [Piece]) -> List<Choice<Piece>> {
+  claim every choice: Choice<Piece> { result.has(choice) == joins(choice, piece, others) }
 
-  claim every choice: Choice<Piece> {
-    result.has(choice) == is_made_at(at, pieces, pairing, choice)
+  var pairings = List<Choice<Piece>>()
+  for other in others {
+    pairings.push(:pairing(other, piece))
+    pairings.push(:pairing(piece, other))
   }
 
-  piece = pieces[at]
-  var choices: List<Choice<Piece>> = [:piece(piece)]
-  match pairing {
-    :in_order => choices.push(choice_after(pieces[..at], piece))
-    :either_way => {
-      choices.push(choice_after(pieces[..at], piece))
-      if at > 0 { choices.push(:pairing(piece, pieces[at - 1])) }
-    }
-    :together => for earlier in pieces[..at] {
-      choices.push(:pairing(earlier, piece))
-      choices.push(:pairing(piece, earlier))
-    }
-    :unpaired => {}
-  }
-
-  choices
+  pairings
 }
 
 // The choice to put `piece` straight after those that have been chosen.
