@@ -83,6 +83,19 @@ test "pieces that go together are weighed by their mean pairing with all that we
   expect ant.weigh([Offer { piece: 1 }, Offer { piece: 1 }], strengths) == [0.75 * 0.5, 0.75 * 0.5]
 }
 
+// This runs out of time if each step goes over all the pieces that have been chosen.
+test "a long answer is weighed in good time once all have faded to a very low floor" {
+  var strengths = Strengths<Int>.new(Settings { rate: 1.0, floor: 1e-200, pairing: :together })
+  strengths.learn_from([])
+  offers = [Offer { piece: 0 }, Offer { piece: 1, appeal: 0.5 }]
+  var ant = Ant<Int> {}
+  for at in 0..100_000 {
+    weights = ant.weigh(offers, strengths)
+    expect (weights[1] / weights[0] - 0.5).abs() < 1e-10
+    ant.chosen.push(at % 2)
+  }
+}
+
 type Few = Int where 0 <= it < 3
 type Appeal = F64 where it >= 0.0
 data Step { offers: List<(Few, Appeal)>, chosen: Few }
