@@ -10,7 +10,7 @@ const long_length = 8000
 const max_slowdown = 10
 
 // Fills a crate with `length` pieces, each of any of four kinds.
-data Crate { length: Size }
+data Crate { length: Size, is_dead_end: Bool }
 
 Crate is Rules<Int> {
   fn start(self) -> Int { 0 }
@@ -21,7 +21,9 @@ Crate is Rules<Int> {
   }
 
   fn add(self, edit packed: Int, _piece: Int) { packed += 1 }
-  fn cost(self, _packed: Int) -> F64? { 0.0 }
+  fn cost(self, _packed: Int) -> F64? {
+    if @is_dead_end { none } else { 0.0 }
+  }
 }
 
 // Times as many searches as it takes for their crates to add up to a long one. It returns the best
@@ -41,18 +43,31 @@ fn time_searches(crate: Crate, settings: Settings) -> Duration {
   fastest
 }
 
-fn keeps_pace(settings: Settings) -> Bool {
-  short = time_searches(Crate { length: short_length }, settings)
-  long = time_searches(Crate { length: long_length }, settings)
+fn keeps_pace(settings: Settings, is_dead_end: Bool) -> Bool {
+  short = time_searches(Crate { length: short_length, is_dead_end }, settings)
+  long = time_searches(Crate { length: long_length, is_dead_end }, settings)
   if long <= short * max_slowdown { return true }
-  Console.print("{settings}: a long answer took {long}, and short ones took {short} in all")
+  kind = if is_dead_end { "dead end" } else { "answer" }
+  Console.print("{settings}: a long {kind} took {long}, and short ones took {short} in all")
   false
 }
 
+// At a rate of 1, the first round takes each strength to a limit, and the second has to weigh it.
+const limits = [
+  Settings {},
+  Settings { rate: 1.0, floor: 1e-200 },
+  Settings { rate: 1.0, floor: 5e-324, ceiling: F64.max_value() },
+  Settings { floor: 1.0, ceiling: 1.0 },
+]
+
 fn main() -> u8 {
   var code: u8 = 0
-  for pairing in Pairing.all {
-    if not keeps_pace(Settings { ants: 1, pairing }) { code = 1 }
+  for limit in limits {
+    for pairing in Pairing.all {
+      for is_dead_end in [false, true] {
+        if not keeps_pace(Settings { ..limit, ants: 1, pairing }, is_dead_end) { code = 1 }
+      }
+    }
   }
 
   code
