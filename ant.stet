@@ -13,8 +13,9 @@ type Ant<Piece: Key + Copy + Owned> {
   tallies: Map<Piece, Tally> = Map(),
 }
 
-// The total strength of a piece's pairings with the first `count` chosen pieces.
-type Tally { count: Size = 0, total: F64 = 0.0 }
+// The total strength of a piece's pairings with the first `count` chosen pieces. Under extreme
+// limits, `total` can overflow and `scaled_total` can underflow, but never both.
+type Tally { count: Size = 0, total: F64 = 0.0, scaled_total: F64 = 0.0 }
 
 // Builds an answer, or returns none if it reaches a dead end.
 pub fn build<Piece: Key + Copy + Owned, R: Rules<Piece>, E>(
@@ -82,7 +83,7 @@ fn Ant.weigh(edit self, offers: [Offer<Piece>], strengths: Strengths<Piece>) -> 
     alone = strengths.scaled(:piece(offer.piece))
     paired = match strengths.settings.pairing {
       :in_order | :either_way => strengths.scaled(choice_after(@chosen, offer.piece))
-      :together => @mean_pairing(offer.piece, strengths)
+      :together => @tally(offer.piece, strengths).scaled_mean()
       :unpaired => 1.0
     }
 
@@ -102,37 +103,45 @@ fn Ant.weigh(edit self, offers: [Offer<Piece>], strengths: Strengths<Piece>) -> 
 const least_safe_weight = 1e-280
 
 // The logarithm of an offer's weight, apart from a factor that all of a step's offers share.
-fn Ant.log_weight(self, offer: Offer<Piece>, top_appeal: F64, strengths: Strengths<Piece>) -> F64 {
+fn Ant.log_weight(
+  edit self,
+  offer: Offer<Piece>,
+  top_appeal: F64,
+  strengths: Strengths<Piece>,
+) -> F64 {
   appeal = if offer.appeal == top_appeal { 0.0 } else { offer.appeal.ln() - top_appeal.ln() }
   alone = strengths.get(:piece(offer.piece)).ln()
   paired = match strengths.settings.pairing {
     :in_order | :either_way => strengths.get(choice_after(@chosen, offer.piece)).ln()
-    :together => {
-      pairings = @chosen.map(partner => strengths.get(:pairing(partner, offer.piece)))
-      log_mean(pairings) else 0.0
-    }
+    :together => @tally(offer.piece, strengths).log_scaled_mean(strengths.settings.ceiling)
     :unpaired => 0.0
   }
 
   appeal + alone + paired
 }
 
-// The logarithm of the mean of some positive numbers, even if their sum would overflow.
-fn log_mean(numbers: [F64]) -> F64? {
-  largest = try numbers.max_by(number => number)
-  largest.ln() + (numbers.sum(number => number / largest) / F64(numbers.size)).ln()
-}
-
-// The mean scaled strength of a piece's pairings with all those that have been chosen.
-fn Ant.mean_pairing(edit self, piece: Piece, strengths: Strengths<Piece>) -> F64 {
-  if @chosen.is_empty() { return 1.0 }
+// Brings a piece's tally up to date with all those that have been chosen, and returns it.
+fn Ant.tally(edit self, piece: Piece, strengths: Strengths<Piece>) -> Tally {
   edit tally = @tallies.get_or_insert(piece, Tally {})
   for partner in @chosen[tally.count..] {
-    tally.total += strengths.scaled(:pairing(partner, piece))
+    strength = strengths.get(:pairing(partner, piece))
+    tally.total += strength
+    tally.scaled_total += strength / strengths.settings.ceiling
   }
 
   tally.count = @chosen.size
-  tally.total / F64(tally.count)
+  tally
+}
+
+// The mean strength as a share of the ceiling, or 1 if there's nothing to pair with yet.
+fn Tally.scaled_mean(self) -> F64 {
+  if @count == 0 { 1.0 } else { @scaled_total / F64(@count) }
+}
+
+// The logarithm of that share, even if the share itself is too small for a float.
+fn Tally.log_scaled_mean(self, ceiling: F64) -> F64 {
+  if @count == 0 or not @total.is_finite() { return @scaled_mean().ln() }
+  @total.ln() - F64(@count).ln() - ceiling.ln()
 }
 
 // The pieces that `choose` has returned so far, in order.

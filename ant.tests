@@ -96,6 +96,17 @@ test "a long answer is weighed in good time once all have faded to a very low fl
   }
 }
 
+test "weights keep their proportions where a total of pairings overflows" {
+  settings = Settings { rate: 1.0, floor: 1e150, ceiling: 1e308, pairing: :together }
+  var strengths = Strengths<Int>.new(settings)
+  strengths.learn_from([1, 2])
+
+  // Piece 1's strengths are each 1e158 times piece 3's, which their appeals nearly make up for.
+  offers = [Offer { piece: 1, appeal: 1e-158 }, Offer { piece: 3, appeal: 4e158 }]
+  weights = weigh(offers, [2, 2], strengths)
+  expect (weights[0] / weights[1] - 0.25).abs() < 1e-10
+}
+
 type Few = Int where 0 <= it < 3
 type Appeal = F64 where it >= 0.0
 data Step { offers: List<(Few, Appeal)>, chosen: Few }
