@@ -6,7 +6,16 @@ SPEC.md leaves these open. Each says what the package does today.
   isn't strengthened again unless an ant rebuilds it.
 - **What is a "pairing"?** It depends on the problem, so it's a setting. By default, it's a piece
   and the one that comes straight after it.
-- **What happens in a round with nothing but dead ends?** Every strength fades.
+- **What happens in a round with nothing but dead ends?** Every strength fades, so 56 such
+  rounds in a row erase all that the defaults have learned. They could leave strengths alone instead.
+- **Should an answer's length have a limit?** It has none. If the offers never run out, the round
+  never ends, and its memory grows until the program dies. A setting could make that a failure.
+- **Should a 32-bit source of random numbers be enough?** It isn't, and that can't be detected. With
+  ten equal offers, `next_u32() % n` picks the first every time. A draw could ask for several small
+  numbers instead, which would change what every seed finds.
+- **Should resuming check the best answer against the rules?** It doesn't, so under changed rules a
+  stale answer can stay the best. It could be replayed and costed again, at the price of a call.
+- **Should a rate that's too small to learn anything be refused?** One below about 1e-16 is accepted.
 
 ## Rules that must always hold
 1. An answer only has pieces that I offered, each at the step where it was chosen.
@@ -22,7 +31,7 @@ SPEC.md leaves these open. Each says what the package does today.
 - A choice that an answer makes several times is reinforced once.
 - How much a choice gains doesn't depend on the cost, so costs can have any scale or sign.
 - Strengths are floats, so a move that's too small to represent doesn't happen. A strength may stop
-  just short of the ceiling, and a rate below about 1e-16 learns nothing.
+  just short of the ceiling.
 - No offer has less than about one chance in four billion against its step's favorite.
 - A piece that's offered twice in one step has both chances.
 - A step with a single offer takes no random number.
@@ -31,4 +40,5 @@ SPEC.md leaves these open. Each says what the package does today.
 - If nothing is offered at the start, the answer is the empty one, unless `cost` calls it a dead end.
 - With `:together`, a piece's pairing strength is its mean with all the pieces chosen so far.
   `:first` is only learned with `:in_order` and `:either_way`.
-- A colony's settings are fixed when it's made, and its best answer isn't costed again on resuming.
+- A colony's settings are fixed when it's made.
+- A setting, `best` or `rounds` that has been taken out of a colony's JSON is read as its default.

@@ -63,14 +63,14 @@ An offer's chance is in proportion to its appeal, times its piece's strength, ti
 ## The colony
 | Name | What it does |
 |-|-|
-| `run(rules, rounds, random_below)` | Runs more rounds. `random_below(n)` gives a number from 0 to n - 1, where n may be far above 2^32. |
+| `run(rules, rounds, random_below)` | Runs more rounds. `random_below(n)` gives any number from 0 to n - 1, each equally likely. n is above 2^32, so one 32-bit number isn't enough: it would only ever pick a step's first offers. |
 | `run_round(rules, random_below)` | Runs one round, and returns its `best` answer and its count of `dead_ends`. |
 | `best` | The cheapest answer so far, with its `pieces` and `cost`, or none. |
 | `rounds` | How many rounds have been run. |
 | `strengths.get(choice)` | The strength of `:piece(a)`, `:pairing(a, b)` or `:first(a)`. |
 | `strengths.learned` | A Map of the choices that stand out. All others have `strengths.baseline`. |
 
-To resume, call `run` again with the same rules. If your pieces can be written as JSON or bytes, so can a colony, as in `json.encode(colony)`. Save your generator too, if the resumed search has to match one that never stopped.
+To resume, call `run` again with the same rules. That isn't checked, so under other rules `best` may be an answer that they don't allow. If your pieces can be written as JSON or bytes, so can a colony, as in `json.encode(colony)`. Save your generator too, if the resumed search has to match one that never stopped.
 
 A round fails with `BadRules` if an appeal is negative or NaN or a cost isn't finite, and with `BadRandomNumber` if a random number is out of range.
 
@@ -81,7 +81,11 @@ A round fails with `BadRules` if an appeal is negative or NaN or a cost isn't fi
 | `floor`, `ceiling` | 0.003, 1 | The limits on a strength, which starts halfway between them. Raise the floor if the search settles too soon. |
 | `pairing` | `:in_order` | What counts as a pairing: a piece and the next one (`:in_order`), the same in both directions (`:either_way`), any two pieces (`:together`), or nothing (`:unpaired`). |
 
-Time goes with the number of offers. With every unvisited town on offer, a round of 20 ants took 3 ms for 100 towns, and 225 ms for 1,000. On a large problem, offer just the most promising pieces. Choices that have faded are forgotten, so a long search doesn't keep growing.
+Time goes with the number of offers, and with the number of strengths that have been learned. With every unvisited town on offer, a round of 20 ants took 3 ms for 100 towns, and 225 ms for 1,000. On a large problem, offer just the most promising pieces.
+
+`:together` learns a strength for every two different pieces in an answer, so it costs far more. Picking 500 pieces of 1,000 came to 900,000 strengths, and 1.3 s a round.
+
+A choice is forgotten once it has faded to the floor, so a long search doesn't keep growing. That takes up to 56 rounds with the defaults, and longer with a lower rate or floor.
 
 ## What's proved
 - An answer has only pieces that your rules offered at that step. It's finished, it isn't a dead end, and its cost is the one that your rules give it.
@@ -89,7 +93,7 @@ Time goes with the number of offers. With every unvisited town on offer, a round
 - An ant counts as a dead end just when your rules call what it built one.
 - A round runs all of its ants, and its best is the cheapest answer that they built.
 - Every strength is between the floor and the ceiling.
-- In a round, each choice in the best answer gains `rate` of its distance to the ceiling, and every other loses `rate` of its strength, down to the floor. So a dead end earns nothing.
+- Each choice in a round's best answer gains `rate` of its distance to the ceiling, and every other loses `rate` of its strength, down to the floor. So a dead end earns nothing.
 - Rounding doesn't stall that. A fading strength that's above the floor falls, and a gaining one rises unless it's within a millionth of the ceiling. This is proved for a rate of at least 1e-6, and limits from 1e-50 to 1e50.
 - The best cost never rises, and is never above that of a round's best. A later round that only ties doesn't replace the best answer.
 - A round that fails leaves the colony as it was. `run` stops there, fails too, and keeps the rounds before it.
@@ -98,6 +102,6 @@ Time goes with the number of offers. With every unvisited town on offer, a round
 
 The code is generic, and the proofs are checked with the demo's rules and with tables that can describe any finite problem (proved.stet), for Int pieces and for one kind of record. Three are for Int pieces alone: that every offer has a number that picks it, that `run` doesn't fail, and that a colony reads back. The proofs assume that the rules give the same result each time they're asked, and that your code runs no colony inside a round. They cover the calls that return, so they don't rule out a panic, or an ant that never stops.
 
-These are only tested: that an offer's chance is in proportion to its appeal and strengths, that your random numbers reach the draw unchanged, that strengths start halfway, that the first ant wins a tie within a round, that faded choices are forgotten, that a resumed search goes on exactly as an unbroken one would (with numbers, texts, records, pairs, variants, optionals and lists as pieces), that learning beats guessing, and the example above.
+These are only tested: that an offer's chance is in proportion to its appeal and strengths, that your random numbers reach the draw unchanged, that strengths start halfway, that the first ant wins a tie within a round, that faded choices are forgotten, that one long answer takes about as long as many short ones with as many offers, that a resumed search goes on exactly as an unbroken one would (with numbers, texts, records, pairs, variants, optionals and lists as pieces), that learning beats guessing, and the example above.
 
-These are checked at run time: appeals, costs and random numbers, and the settings and strengths of a saved colony as it's read. Making a Settings that's out of range panics.
+These are checked at run time: appeals, costs and random numbers, and the settings and strengths of a saved colony as it's read. Its best answer isn't checked against your rules, so what's proved of answers holds for that one only if you resume with the same rules. Making a Settings that's out of range panics.
