@@ -1,0 +1,100 @@
+// Resuming README.md's bag under rules that have changed.
+import ant_colony { BadRules, Colony, Offer, Rules, Settings }
+import json { Json }
+import random
+
+data Item { name: Text, kilos: Int, value: Int }
+
+Item is Json
+
+const tent = Item { name: "tent", kilos: 6, value: 60 }
+const stove = Item { name: "stove", kilos: 5, value: 45 }
+const food = Item { name: "food", kilos: 5, value: 40 }
+
+// The defaults are README.md's rules.
+data Packing {
+  items: List<Item> = [tent, stove, food],
+  max_kilos: Int = 10,
+  appeal_power: Int = 1,
+  fee: F64 = 0.0,
+  is_food_banned: Bool = false,
+}
+
+Packing is Rules<Item> {
+  fn start(self) -> List<Item> { [] }
+
+  fn offers(self, bag: List<Item>) -> List<Offer<Item>> {
+    room = @max_kilos - bag.sum(item => item.kilos)
+    allowed = @items.filter(item => item.kilos <= room and not bag.has(item))
+    allowed.map(item => {
+      Offer { piece: item, appeal: (F64(item.value) / F64(item.kilos)).powi(@appeal_power) }
+    })
+  }
+
+  fn add(self, edit bag: List<Item>, item: Item) {
+    if not @offers(bag).any(offer => offer.piece == item) { panic("that wasn't offered") }
+    bag.push(item)
+  }
+
+  fn cost(self, bag: List<Item>) -> F64? {
+    if @is_food_banned and bag.has(food) { return none }
+    @fee - F64(bag.sum(item => item.value))
+  }
+}
+
+// The colony after 50 rounds, both as it is and as it's read back from JSON.
+fn packed() -> Colony<Item> {
+  var rng = random.new(1), colony = Colony<Item>.new(Settings { pairing: :unpaired })
+  colony.run(Packing {}, 50, n => rng.below(n))
+  expect colony.best?.cost == -85.0
+  if each(false, true) { json.decode<Colony<Item>>(json.encode(colony)) } else { colony }
+}
+
+// Expects a refusal that takes no random number and changes nothing, and returns it.
+fn refusal(packing: Packing) -> BadRules {
+  var colony = packed()
+  saved = json.encode(colony)
+  {
+    if each(false, true) {
+      colony.run(packing, 500, _ => panic("the round wasn't refused"))
+    } else {
+      _ = colony.run_round(packing, _ => panic("the round wasn't refused"))
+    }
+  } catch BadRules(problem) {
+    expect json.encode(colony) == saved
+    return problem
+  }
+
+  panic("the round wasn't refused")
+}
+
+test "a best answer with a piece that's no longer offered is refused" {
+  expect "{refusal(Packing { max_kilos: 9 })}".contains("step 2 isn't offered")
+}
+
+test "a best answer that's now unfinished is refused" {
+  expect "{refusal(Packing { max_kilos: 16 })}".contains("unfinished")
+}
+
+test "a best answer whose cost has changed is refused" {
+  expect "{refusal(Packing { fee: 1.0 })}".contains("from -85 to -84")
+  expect "{refusal(Packing { fee: -1.0 })}".contains("from -85 to -86")
+}
+
+test "a best answer that's now a dead end is refused" {
+  expect "{refusal(Packing { is_food_banned: true })}".contains("dead end")
+}
+
+test "running no rounds checks nothing" {
+  var colony = packed()
+  before = copy colony
+  colony.run(Packing { max_kilos: 9 }, 0, _ => panic("no number is needed"))
+  expect colony == before
+}
+
+test "a search goes on under other rules that agree with its best answer" {
+  anvil = Item { name: "anvil", kilos: 20, value: 500 }
+  var rng = random.new(2), colony = packed()
+  colony.run(Packing { items: [tent, stove, food, anvil], appeal_power: 2 }, 10, n => rng.below(n))
+  expect colony.best?.cost == -85.0 and colony.rounds == 60
+}
