@@ -63,7 +63,7 @@ pub fn Colony.run<Piece: Key + Copy + Owned, R: Rules<Piece>, E>(
 ) fails BadRules | BadRandomNumber | R.Failure | E {
   claim if succeeds { @rounds == old @rounds + rounds }
   claim is_no_worse(@best, old @best)
-  claim if is_valid(rules, old @best) { is_valid(rules, @best) }
+  claim if @rounds > old @rounds or is_valid(rules, old @best) { is_valid(rules, @best) }
 
   // Even if it fails, the colony is just as the last round that succeeded left it.
   claim @rounds
@@ -90,6 +90,9 @@ pub fn Colony.run_round<Piece: Key + Copy + Owned, R: Rules<Piece>, E>(
 ) -> Round<Piece> fails BadRules | BadRandomNumber | R.Failure | E {
   claim if succeeds { @rounds == old @rounds + 1 } else { identical(self, old self) }
   claim identical(@strengths.settings, old @strengths.settings)
+
+  // Wherever the colony came from, these rules allow its best answer, and give it that cost.
+  claim if succeeds { is_valid(rules, @best) }
 
   // The round's best is a real answer, and it's only missing if every ant reached a dead end.
   claim if succeeds { is_valid(rules, result.best) }

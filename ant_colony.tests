@@ -28,6 +28,14 @@ Maze is Rules<Int> {
   fn cost(self, path: List<Int>) -> F64? { F64(try @fork_after(path).cost) }
 }
 
+fn Maze.allows(self, answer: Answer<Int>) -> Bool {
+  for at, piece in answer.pieces {
+    if not @offers(copy answer.pieces[..at]).any(offer => offer.piece == piece) { return false }
+  }
+
+  @offers(answer.pieces).is_empty() and @cost(answer.pieces) == answer.cost
+}
+
 fn every_choice() -> List<Choice<Int>> {
   var choices = List<Choice<Int>>()
   for a in 0..3 {
@@ -47,11 +55,7 @@ test "the rules hold in any maze" (maze: Maze, settings: Settings, seed: Int) {
     expect (round.best is none) == (round.dead_ends == 3)
 
     if round.best is some(answer) {
-      for at, piece in answer.pieces {
-        expect maze.offers(copy answer.pieces[..at]).any(offer => offer.piece == piece)
-      }
-
-      expect maze.offers(answer.pieces).is_empty() and maze.cost(answer.pieces) == answer.cost
+      expect maze.allows(answer)
       lowest = min(lowest, answer.cost)
     }
 
@@ -61,6 +65,26 @@ test "the rules hold in any maze" (maze: Maze, settings: Settings, seed: Int) {
       expect settings.floor <= strength <= settings.ceiling
       if round.best is none { expect strength <= before.strengths.get(choice) }
     }
+  }
+}
+
+test "as a maze changes, a round runs just when it allows the best answer" (
+  first: Maze,
+  changes: List<(Size, Fork)>,
+  seed: Int,
+) {
+  var rng = random.new(seed), colony = Colony<Int>.new(Settings { ants: 3 }), maze = copy first
+  for (at, fork) in changes {
+    before = copy colony
+    if colony.best is some(best) and not maze.allows(best) {
+      expect colony.run(maze, 1, _ => panic("the round wasn't refused")) fails BadRules(_)
+      expect colony == before
+    } else {
+      colony.run(maze, 1, n => rng.below(n))
+      if colony.best is some(best) { expect maze.allows(best) }
+    }
+
+    maze.forks[at % maze.forks.size] = fork
   }
 }
 
