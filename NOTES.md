@@ -13,8 +13,6 @@ SPEC.md leaves these open. Each says what the package does today.
 - **Should a 32-bit source of random numbers be enough?** It isn't, and that can't be detected. With
   ten equal offers, `next_u32() % n` picks the first every time. A draw could ask for several small
   numbers instead, which would change what every seed finds.
-- **Should resuming check the best answer against the rules?** It doesn't, so under changed rules a
-  stale answer can stay the best. It could be replayed and costed again, at the price of a call.
 - **Should a rate that's too small to learn anything be refused?** One below about 1e-16 is accepted.
 
 ## Rules that must always hold
@@ -25,6 +23,9 @@ SPEC.md leaves these open. Each says what the package does today.
 5. The best cost never rises, and it's the cost that I gave for the best answer.
 6. A round strengthens the choices in its best answer, and lets all the others fade.
 7. A search that I save and resume goes on exactly as if it hadn't stopped.
+8. After any round that succeeds, the best answer is one that the rules of that round allow, at the
+   cost that they give it, wherever the colony came from.
+9. A refused round changes nothing.
 
 ## Other rules
 - Of answers that cost the same, the first one found is kept.
@@ -40,5 +41,7 @@ SPEC.md leaves these open. Each says what the package does today.
 - If nothing is offered at the start, the answer is the empty one, unless `cost` calls it a dead end.
 - With `:together`, a piece's pairing strength is its mean with all the pieces chosen so far.
   `:first` is only learned with `:in_order` and `:either_way`.
+- The check of the best answer reports the first thing that disagrees. If the new cost isn't finite,
+  that's `BadRules.cost`, as it is for an ant, since a new colony wouldn't help.
 - A colony's settings are fixed when it's made.
 - A setting, `best` or `rounds` that has been taken out of a colony's JSON is read as its default.

@@ -54,7 +54,7 @@ It prints `food and stove: 85`. demo/main.stet plans a round trip, shows its pro
 | `start()` | Returns an empty partial answer, of any type that you like. |
 | `offers(partial)` | Lists the pieces that are allowed next, each with an appeal from 0 to infinity. An empty list ends the answer, and it's the only thing that does, so your offers have to run out. |
 | `add(edit partial, piece)` | Adds the piece that was chosen. |
-| `cost(partial)` | Returns the finished answer's cost, or none if it's a dead end. It may fail with an error of your own. |
+| `cost(partial)` | Returns the finished answer's cost, or none if it's a dead end. It has to be repeatable, and give exactly the same number each time for the same answer. It may fail with an error of your own. |
 
 A piece can be anything that can be a Map's key. To learn where a piece belongs, put the place in it, as in `(slot, job)`. To let an answer stop early, offer a piece that means "stop".
 
@@ -70,9 +70,9 @@ An offer's chance is in proportion to its appeal, times its piece's strength, ti
 | `strengths.get(choice)` | The strength of `:piece(a)`, `:pairing(a, b)` or `:first(a)`. |
 | `strengths.learned` | A Map of the choices that stand out. All others have `strengths.baseline`. |
 
-To resume, call `run` again with the same rules. That isn't checked, so under other rules `best` may be an answer that they don't allow. If your pieces can be written as JSON or bytes, so can a colony, as in `json.encode(colony)`. Save your generator too, if the resumed search has to match one that never stopped.
+To resume, call `run` again. If your pieces can be written as JSON or bytes, so can a colony, as in `json.encode(colony)`. Save your generator too, if the resumed search has to match one that never stopped.
 
-A round fails with `BadRules` if an appeal is negative or NaN or a cost isn't finite, and with `BadRandomNumber` if a random number is out of range.
+A round fails with `BadRules` if an appeal is negative or NaN or a cost isn't finite, and with `BadRandomNumber` if a random number is out of range. It also fails with `BadRules` if your rules disagree with the best answer (see below).
 
 | Setting | Default | What it does |
 |-|-|-|
@@ -87,7 +87,20 @@ Time goes with the number of offers, and with the number of strengths that have 
 
 A choice is forgotten once it has faded to the floor, so a long search doesn't keep growing. That takes up to 56 rounds with the defaults, and longer with a lower rate or floor.
 
+## When your rules change
+Each round first builds the best answer again, if there is one, which is at most one more ant's work and takes no random numbers. Your rules agree with it if each piece is on offer at its step, nothing is on offer after the last, and the cost is exactly the same. Appeals may differ. If they disagree, the round changes nothing, and fails with `BadRules.stale_best(how)`:
+
+| `how` | What disagrees |
+|-|-|
+| `:not_offered(step)` | The piece at this step isn't on offer. The first step is 1. |
+| `:unfinished` | Something is still on offer after the last piece. |
+| `:dead_end` | The answer is now a dead end. |
+| `:cost_changed(was, now)` | It has another cost. |
+
+So a cost that's noisy, such as a timing, is refused even if your rules haven't changed. Running 0 rounds checks nothing.
+
 ## What's proved
+- After any round that succeeds, the best answer is one that the rules of that round allow, at the cost that they give it, wherever the colony came from. Rules that disagree with the old best are refused before any ant sets out.
 - An answer has only pieces that your rules offered at that step. It's finished, it isn't a dead end, and its cost is the one that your rules give it.
 - Every offer of a step is in that step's draw, and has a random number that picks it, whatever has been learned. An answer is made of the pieces that won.
 - An ant counts as a dead end just when your rules call what it built one.
@@ -97,11 +110,11 @@ A choice is forgotten once it has faded to the floor, so a long search doesn't k
 - Rounding doesn't stall that. A fading strength that's above the floor falls, and a gaining one rises unless it's within a millionth of the ceiling. This is proved for a rate of at least 1e-6, and limits from 1e-50 to 1e50.
 - The best cost never rises, and is never above that of a round's best. A later round that only ties doesn't replace the best answer.
 - A round that fails leaves the colony as it was. `run` stops there, fails too, and keeps the rounds before it.
-- `run` doesn't fail if your appeals, costs and random numbers are in range, and your own code doesn't fail.
+- `run` doesn't fail if your appeals, costs and random numbers are in range, your rules agree with any best answer that it starts with, and your own code doesn't fail.
 - A colony that's saved as JSON or bytes reads back as it was.
 
 The code is generic, and the proofs are checked with the demo's rules and with tables that can describe any finite problem (proved.stet), for Int pieces and for one kind of record. Three are for Int pieces alone: that every offer has a number that picks it, that `run` doesn't fail, and that a colony reads back. The proofs assume that the rules give the same result each time they're asked, and that your code runs no colony inside a round. They cover the calls that return, so they don't rule out a panic, or an ant that never stops.
 
-These are only tested: that an offer's chance is in proportion to its appeal and strengths, that your random numbers reach the draw unchanged, that strengths start halfway, that the first ant wins a tie within a round, that faded choices are forgotten, that one long answer takes about as long as many short ones with as many offers, that a resumed search goes on exactly as an unbroken one would (with numbers, texts, records, pairs, variants, optionals and lists as pieces), that learning beats guessing, and the example above.
+These are only tested: that an offer's chance is in proportion to its appeal and strengths, that your random numbers reach the draw unchanged, that strengths start halfway, that the first ant wins a tie within a round, that faded choices are forgotten, that a refusal names what disagrees, that the check is one ant's work and only adds pieces that are on offer, that one long answer takes about as long as many short ones with as many offers, that a resumed search goes on exactly as an unbroken one would (with numbers, texts, records, pairs, variants, optionals and lists as pieces), that learning beats guessing, and the example above.
 
-These are checked at run time: appeals, costs and random numbers, and the settings and strengths of a saved colony as it's read. Its best answer isn't checked against your rules, so what's proved of answers holds for that one only if you resume with the same rules. Making a Settings that's out of range panics.
+These are checked at run time: appeals, costs and random numbers, and the settings and strengths of a saved colony as it's read. Its best answer isn't checked until a round is run. Making a Settings that's out of range panics.

@@ -17,6 +17,7 @@ pub trait Rules<Piece> = problem.Rules<Piece>
 pub type Offer<Piece> = problem.Offer<Piece>
 pub type Answer<Piece> = problem.Answer<Piece>
 pub type BadRules = problem.BadRules
+pub type Disagreement = problem.Disagreement
 pub type BadRandomNumber = lottery.BadRandomNumber
 
 pub type Settings = tuning.Settings
@@ -28,8 +29,7 @@ pub type Strength = tuning.Strength
 pub type Choice<Piece> = learning.Choice<Piece>
 pub type Strengths<Piece: Key + Copy + Owned> = learning.Strengths<Piece>
 
-// The whole state of a search, apart from its random numbers. Keep it to one problem, since `best`
-// isn't costed again.
+// The whole state of a search, apart from its random numbers.
 pub type Colony<Piece: Key + Copy + Owned> {
   pub readonly strengths: Strengths<Piece>,
 
@@ -81,8 +81,8 @@ pub fn Colony.run<Piece: Key + Copy + Owned, R: Rules<Piece>, E>(
   for _ in 0..rounds { _ = @run_round(rules, random_below) }
 }
 
-// Runs one round, for a caller that shows progress or decides when to stop. A round that fails
-// changes nothing.
+// Runs one round, for a caller that shows progress or decides when to stop. It fails with
+// `:stale_best` if the rules disagree with `best`. A round that fails changes nothing.
 pub fn Colony.run_round<Piece: Key + Copy + Owned, R: Rules<Piece>, E>(
   edit self,
   rules: R,
@@ -93,6 +93,9 @@ pub fn Colony.run_round<Piece: Key + Copy + Owned, R: Rules<Piece>, E>(
 
   // Wherever the colony came from, these rules allow its best answer, and give it that cost.
   claim if succeeds { is_valid(rules, @best) }
+
+  // Rules that disagree with the old best are refused before any ant sets out.
+  claim if not is_valid(rules, old @best) { fails and ant.build<Piece, R> never called }
 
   // The round's best is a real answer, and it's only missing if every ant reached a dead end.
   claim if succeeds { is_valid(rules, result.best) }
@@ -150,6 +153,8 @@ pub fn Colony.run_round<Piece: Key + Copy + Owned, R: Rules<Piece>, E>(
     }
   }
 
+  if @best is some(best) { problem.check_best(rules, best) }
+
   var round = Round<Piece> {}
   for _ in 0..@strengths.settings.ants {
     match ant.build(rules, @strengths, random_below) {
@@ -177,6 +182,6 @@ spec fn is_no_worse<Piece>(best: Answer<Piece>?, other: Answer<Piece>?) -> Bool 
   if other is some(rival) { best is some(answer) and answer.cost <= rival.cost } else { true }
 }
 
-spec fn is_valid<Piece: Key, R: Rules<Piece>>(rules: R, best: Answer<Piece>?) -> Bool {
+internal spec fn is_valid<Piece: Key, R: Rules<Piece>>(rules: R, best: Answer<Piece>?) -> Bool {
   if best is some(answer) { problem.is_valid_answer(rules, answer) } else { true }
 }

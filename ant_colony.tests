@@ -77,7 +77,9 @@ test "as a maze changes, a round runs just when it allows the best answer" (
   for (at, fork) in changes {
     before = copy colony
     if colony.best is some(best) and not maze.allows(best) {
-      expect colony.run(maze, 1, _ => panic("the round wasn't refused")) fails BadRules(_)
+      expect colony.run(maze, 1, _ => panic("the round wasn't refused")) fails BadRules.stale_best(
+        _
+      )
       expect colony == before
     } else {
       colony.run(maze, 1, n => rng.below(n))
@@ -260,6 +262,14 @@ test "an empty answer can be a dead end" {
 test "the user's own failure reaches the user" {
   var colony = colony_of(1)
   expect colony.run(Quote { price: none }, 1, Random.below) fails NoQuote {}
+}
+
+test "the user's own failure reaches the user from the check of the best answer" {
+  var colony = colony_of(1)
+  colony.run(Quote { price: 1.0 }, 1, Random.below)
+  before = copy colony
+  expect colony.run(Quote { price: none }, 1, Random.below) fails NoQuote {}
+  expect colony == before
 }
 
 test "a saved search resumes as if it hadn't stopped" (maze: Maze, settings: Settings, seed: Int) {

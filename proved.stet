@@ -4,7 +4,7 @@
 // read from tables, which can describe any finite problem, and any list of random numbers.
 import bytes
 import json
-import ./ant_colony { Colony, Offer, Rules }
+import ./ant_colony { Colony, Offer, Rules, is_valid }
 
 // Each partial answer has a number, and the empty one's is 0.
 pub data AnyRules<Piece: Key + Copy + Owned> {
@@ -54,7 +54,8 @@ pub fn search_records(
   colony.run(rules, rounds, _ => numbers.pop() else fail OutOfNumbers {})
 }
 
-// A search is never refused if its appeals, costs and random numbers are all in range.
+// A search is never refused if its appeals, costs and random numbers are all in range, and the
+// rules agree with any best answer that it starts with.
 pub fn search_in_range(
   edit colony: Colony<Int>,
   rules: AnyRules<Int>,
@@ -68,7 +69,7 @@ pub fn search_in_range(
   require every _, cost in rules.costs { cost.is_finite() }
   require rules.uncostable.is_empty()
 
-  claim succeeds
+  claim if is_valid(rules, old colony.best) { succeeds }
 
   colony.run(rules, rounds, limit => (numbers.pop() else 0).floor_mod(limit))
 }

@@ -19,23 +19,68 @@ pub trait Rules<Piece> {
   offers(self, partial: Self.Partial) -> List<Offer<Piece>>
   add(self, edit partial: Self.Partial, piece: Piece)
 
-  // Returns a finite number, where lower is better, or none for a dead end.
+  // Returns a finite number, where lower is better, or none for a dead end. It has to give
+  // exactly the same number each time for the same answer.
   cost(self, partial: Self.Partial) -> F64? fails Self.Failure
 }
 
 // A finished answer, with its pieces in the order that they were chosen.
 pub data Answer<Piece> { pieces: List<Piece>, cost: F64 } where cost.is_finite()
 
-// The rules gave a number that can't be used.
-pub type BadRules = appeal(F64) | cost(F64)
+// The rules gave a number that can't be used, or they disagree with the colony's best answer.
+pub type BadRules = appeal(F64) | cost(F64) | stale_best(Disagreement)
 
 BadRules is Shown {
   fn text(self) -> Text {
     match self {
       :appeal(appeal) => "an appeal must be 0 or more, but the rules gave {appeal}"
       :cost(cost) => "a cost must be finite, or none for a dead end, but the rules gave {cost}"
+      :stale_best(how) => "the rules disagree with the colony's best answer: {how}"
     }
   }
+}
+
+// What the rules now say against an answer that was built earlier.
+pub type Disagreement =
+  // The piece at this step isn't on offer. The first step is 1.
+  | not_offered(Int)
+  // Something is still on offer after the last piece.
+  | unfinished
+  | dead_end
+  // The old cost and the new.
+  | cost_changed(F64, F64)
+
+Disagreement is Shown {
+  fn text(self) -> Text {
+    match self {
+      :not_offered(step) => "its piece at step {step} isn't offered"
+      :unfinished => "it's unfinished, since more is on offer after its last piece"
+      :dead_end => "it's now a dead end"
+      :cost_changed(was, now) => "its cost has changed from {was} to {now}"
+    }
+  }
+}
+
+// Builds a colony's best answer again, and fails unless these rules agree with it.
+pub fn check_best<Piece: Key + Owned, R: Rules<Piece>>(rules: R, best: Answer<Piece>)
+    fails BadRules | R.Failure {
+  claim succeeds == is_valid_answer(rules, best)
+
+  var partial = rules.start()
+  for at, piece in best.pieces {
+    invariant identical(partial, partial_after(rules, best.pieces[..at]))
+    invariant were_offered(rules, best.pieces[..at])
+
+    offers = rules.offers(partial)
+    offer = offers.first_where(other => other.piece == piece)
+      else fail BadRules.stale_best(:not_offered(at + 1))
+    rules.add(edit partial, offer.piece)
+  }
+
+  if not rules.offers(partial).is_empty() { fail BadRules.stale_best(:unfinished) }
+  cost = rules.cost(partial) else fail BadRules.stale_best(:dead_end)
+  if not cost.is_finite() { fail BadRules.cost(cost) }
+  if cost != best.cost { fail BadRules.stale_best(:cost_changed(best.cost, cost)) }
 }
 
 // What the rules make of these pieces, added in order.

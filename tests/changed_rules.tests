@@ -69,20 +69,38 @@ fn refusal(packing: Packing) -> BadRules {
 }
 
 test "a best answer with a piece that's no longer offered is refused" {
-  expect "{refusal(Packing { max_kilos: 9 })}".contains("step 2 isn't offered")
+  problem = refusal(Packing { max_kilos: 9 })
+  expect problem == :stale_best(:not_offered(2))
+  expect "{problem}"
+    == "the rules disagree with the colony's best answer: its piece at step 2 isn't offered"
 }
 
 test "a best answer that's now unfinished is refused" {
-  expect "{refusal(Packing { max_kilos: 16 })}".contains("unfinished")
+  problem = refusal(Packing { max_kilos: 16 })
+  expect problem == :stale_best(:unfinished) and "{problem}".contains("unfinished")
 }
 
 test "a best answer whose cost has changed is refused" {
   expect "{refusal(Packing { fee: 1.0 })}".contains("from -85 to -84")
   expect "{refusal(Packing { fee: -1.0 })}".contains("from -85 to -86")
+
+  // This is the nearest cost that a float can hold.
+  fee = 64.0 * F64.epsilon()
+  expect refusal(Packing { fee }) == :stale_best(:cost_changed(-85.0, fee - 85.0))
 }
 
 test "a best answer that's now a dead end is refused" {
-  expect "{refusal(Packing { is_food_banned: true })}".contains("dead end")
+  problem = refusal(Packing { is_food_banned: true })
+  expect problem == :stale_best(:dead_end) and "{problem}".contains("dead end")
+}
+
+test "a cost that isn't finite is the fault of the rules, and not of the best answer" {
+  expect refusal(Packing { fee: each(F64.nan(), F64.infinity()) }) is :cost(_)
+}
+
+test "a best answer that was edited in a save is refused" {
+  var colony = json.decode<Colony<Item>>(json.encode(packed()).replace(`"cost":-85`, `"cost":-99`))
+  expect colony.run(Packing {}, 1, Random.below) fails BadRules.stale_best(_)
 }
 
 test "running no rounds checks nothing" {
@@ -97,4 +115,44 @@ test "a search goes on under other rules that agree with its best answer" {
   var rng = random.new(2), colony = packed()
   colony.run(Packing { items: [tent, stove, food, anvil], appeal_power: 2 }, 10, n => rng.below(n))
   expect colony.best?.cost == -85.0 and colony.rounds == 60
+}
+
+// Rules that ask a port, so that a test can count their calls, and change a cost during a run.
+port Shop {
+  has_room(count: Int) -> Bool
+  price() -> F64
+}
+
+data FakeShop {}
+
+FakeShop is Shop {
+  fn has_room(self, count: Int) -> Bool { count < 3 }
+  fn price(self) -> F64 { 1.0 }
+}
+
+data Basket {}
+
+Basket is Rules<Int> {
+  fn start(self) -> Int { 0 }
+
+  fn offers(self, count: Int) -> List<Offer<Int>> {
+    if Shop.has_room(count) { [Offer { piece: count }] } else { [] }
+  }
+
+  fn add(self, edit count: Int, _piece: Int) { count += 1 }
+  fn cost(self, _count: Int) -> F64? { Shop.price() }
+}
+
+test "the check is one more ant's work in each round that has a best" with Shop = FakeShop {} {
+  var colony = Colony<Int>.new(Settings { ants: 5 })
+  colony.run(Basket {}, 3, Random.below)
+  ants = 5 + 6 + 6
+  expect Shop.price.calls.size == ants and Shop.has_room.calls.size == 4 * ants
+}
+
+test "a cost that changes during a run stops it at the next round" with Shop = FakeShop {} {
+  var colony = Colony<Int>.new(Settings { ants: 1 })
+  Shop.price.answer_next(2.0)
+  expect colony.run(Basket {}, 5, Random.below) fails BadRules.stale_best(:cost_changed(_, _))
+  expect colony.rounds == 1
 }
