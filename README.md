@@ -8,7 +8,7 @@ Add it with `stet add DIR me/ant_colony`, where DIR is this folder. This program
 
 ```stet
 import random
-import me/ant_colony { Colony, Offer, Rules, Settings }
+import me/ant_colony { BadRules, Colony, Offer, Rules, Settings }
 
 data Item { name: Text, kilos: Int, value: Int }
 data Packing { items: List<Item>, max_kilos: Int }
@@ -65,6 +65,7 @@ An offer's chance is in proportion to its appeal, times its piece's strength, ti
 |-|-|
 | `run(rules, rounds, random_below)` | Runs more rounds. `random_below(n)` gives any number from 0 to n - 1, each equally likely. n is above 2^32, so one 32-bit number isn't enough: it would only ever pick a step's first offers. |
 | `run_round(rules, random_below)` | Runs one round, and returns its `best` answer and its count of `dead_ends`. |
+| `restarted()` | Returns a new colony with the same settings and strengths, no best, and 0 rounds. The old one is unchanged. |
 | `best` | The cheapest answer so far, with its `pieces` and `cost`, or none. |
 | `rounds` | How many rounds have been run. |
 | `strengths.get(choice)` | The strength of `:piece(a)`, `:pairing(a, b)` or `:first(a)`. |
@@ -99,6 +100,20 @@ Each round first builds the best answer again, if there is one, which is at most
 
 So a cost that's noisy, such as a timing, is refused even if your rules haven't changed. Running 0 rounds checks nothing.
 
+To go on after a refusal, use `restarted()`, which keeps what was learned. Add this to the end of the bag's `main`:
+
+```stet
+  smaller = Packing { ..packing, max_kilos: 9 }
+  colony.run(smaller, 500, n => rng.below(n)) catch BadRules.stale_best(how) {
+    Console.print("The old best won't do: {how}")
+    colony = colony.restarted()
+    colony.run(smaller, 500, n => rng.below(n))
+  }
+
+  if colony.best is some(best) { Console.print("{best.pieces[0].name}: {-best.cost}") }
+```
+It prints `The old best won't do: its piece at step 2 isn't offered`, and then `tent: 60`.
+
 ## What's proved
 - After any round that succeeds, the best answer is one that the rules of that round allow, at the cost that they give it, wherever the colony came from. Rules that disagree with the old best are refused before any ant sets out.
 - An answer has only pieces that your rules offered at that step. It's finished, it isn't a dead end, and its cost is the one that your rules give it.
@@ -111,10 +126,11 @@ So a cost that's noisy, such as a timing, is refused even if your rules haven't 
 - The best cost never rises, and is never above that of a round's best. A later round that only ties doesn't replace the best answer.
 - A round that fails leaves the colony as it was. `run` stops there, fails too, and keeps the rounds before it.
 - `run` doesn't fail if your appeals, costs and random numbers are in range, your rules agree with any best answer that it starts with, and your own code doesn't fail.
+- A restarted colony has the old one's settings and strengths, no best, and 0 rounds.
 - A colony that's saved as JSON or bytes reads back as it was.
 
 The code is generic, and the proofs are checked with the demo's rules and with tables that can describe any finite problem (proved.stet), for Int pieces and for one kind of record. Three are for Int pieces alone: that every offer has a number that picks it, that `run` doesn't fail, and that a colony reads back. The proofs assume that the rules give the same result each time they're asked, and that your code runs no colony inside a round. They cover the calls that return, so they don't rule out a panic, or an ant that never stops.
 
-These are only tested: that an offer's chance is in proportion to its appeal and strengths, that your random numbers reach the draw unchanged, that strengths start halfway, that the first ant wins a tie within a round, that faded choices are forgotten, that a refusal names what disagrees, that the check is one ant's work and only adds pieces that are on offer, that one long answer takes about as long as many short ones with as many offers, that a resumed search goes on exactly as an unbroken one would (with numbers, texts, records, pairs, variants, optionals and lists as pieces), that learning beats guessing, and the example above.
+These are only tested: that an offer's chance is in proportion to its appeal and strengths, that your random numbers reach the draw unchanged, that strengths start halfway, that the first ant wins a tie within a round, that faded choices are forgotten, that a refusal names what disagrees, that the check is one ant's work and only adds pieces that are on offer, that one long answer takes about as long as many short ones with as many offers, that a resumed search goes on exactly as an unbroken one would (with numbers, texts, records, pairs, variants, optionals and lists as pieces), that learning beats guessing, and the examples above.
 
 These are checked at run time: appeals, costs and random numbers, and the settings and strengths of a saved colony as it's read. Its best answer isn't checked until a round is run. Making a Settings that's out of range panics.

@@ -53,6 +53,14 @@ pub fn Colony.new(settings: Settings = Settings {}) -> Colony<Piece> {
   Colony { strengths: Strengths.new(settings) }
 }
 
+// Returns a new colony with this one's settings and strengths, but no best answer and no rounds.
+// Use it to go on under rules that disagree with `best`.
+pub fn Colony.restarted(self) -> Colony<Piece> {
+  claim result.best is none and result.rounds == 0 and identical(result.strengths, @strengths)
+
+  Colony { strengths: @strengths }
+}
+
 // Runs this many more rounds. `random_below(n)` has to give a number in 0..n, as `rng.below` does.
 // If a round fails, those before it are kept.
 pub fn Colony.run<Piece: Key + Copy + Owned, R: Rules<Piece>, E>(

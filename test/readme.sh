@@ -8,8 +8,11 @@ trap 'rm -rf "$project"' EXIT
 
 mkdir "$project/src"
 head -n 1 package.stet > "$project/package.stet"
-sed -n '/^```stet$/,/^```$/p' README.md | sed '1d;$d' > "$project/src/main.stet"
-expected=$(sed -n 's/^It prints `\([^`]*\)`.*/\1/p' README.md)
+
+# The second block of code goes at the end of the first one's `main`.
+block() { awk -v wanted="$1" '/^```/ { fences++; next } fences == 2 * wanted - 1' README.md; }
+{ block 1 | sed '$d'; echo; block 2; echo '}'; } > "$project/src/main.stet"
+expected=$(grep '^It prints ' README.md | grep -o '`[^`]*`' | tr -d '`')
 
 cd "$project"
 stet add "$package" me/ant_colony

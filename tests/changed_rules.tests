@@ -117,6 +117,16 @@ test "a search goes on under other rules that agree with its best answer" {
   expect colony.best?.cost == -85.0 and colony.rounds == 60
 }
 
+test "a restarted colony keeps what was learned, and goes on under the new rules" {
+  original = packed()
+  var rng = random.new(2), colony = original.restarted()
+  expect colony.best is none and colony.rounds == 0 and colony.strengths == original.strengths
+
+  colony.run(Packing { max_kilos: 9 }, 500, n => rng.below(n))
+  expect colony.best?.pieces == [tent] and colony.best?.cost == -60.0
+  expect original.best?.cost == -85.0 and original.rounds == 50
+}
+
 // Rules that ask a port, so that a test can count their calls, and change a cost during a run.
 port Shop {
   has_room(count: Int) -> Bool
