@@ -1,0 +1,68 @@
+// Searches whose random numbers come from small generators.
+import ant_colony { BadRandomNumber, Colony, Offer, Rules, Settings }
+import random
+
+// An answer is a single door, and they all cost the same.
+data Doors { appeals: List<F64> }
+
+Doors is Rules<Int> {
+  fn start(self) -> Bool { false }
+
+  fn offers(self, is_open: Bool) -> List<Offer<Int>> {
+    if is_open { return [] }
+    List.filled_by(@appeals.size, door => Offer<Int> { piece: door, appeal: @appeals[door] })
+  }
+
+  fn add(self, edit is_open: Bool, _door: Int) { is_open = true }
+  fn cost(self, _is_open: Bool) -> F64? { 0.0 }
+}
+
+fn equal_doors(count: Size) -> Doors { Doors { appeals: List.filled(count, 1.0) } }
+
+// One ant, which learns nothing.
+fn lone_ant() -> Colony<Int> { Colony.new(Settings { ants: 1, floor: 1.0, ceiling: 1.0 }) }
+
+fn door_taken(edit colony: Colony<Int>, doors: Doors, random_below: fn(Int) -> Int) -> Int {
+  answer = colony.run_round(doors, random_below).best else panic("no door is a dead end")
+  answer.pieces[0]
+}
+
+// How often each door is taken in 20,000 rounds.
+fn visits(doors: Doors, random_below: fn(Int) -> Int) -> List<Int> {
+  var colony = lone_ant(), counts = List.filled(doors.appeals.size, 0)
+  for _ in 0..20_000 { counts[door_taken(edit colony, doors, random_below)] += 1 }
+  counts
+}
+
+test "a 32-bit number modulo n takes equal doors equally often" {
+  var rng = random.new(1)
+  for count in visits(equal_doors(10), n => rng.below(1 << 32) % n) { expect 1800 <= count <= 2200 }
+}
+
+test "a 31-bit generator takes doors in proportion to their appeals" {
+  var x = 1
+  counts = visits(Doors { appeals: [1.0, 3.0] }, n => {
+    x = x * 48271 % 2147483647
+    x % n
+  })
+
+  expect 14_700 <= counts[1] <= 15_300
+}
+
+test "the first and last of 100,000 doors are reached by small numbers" {
+  var colony = lone_ant(), largest = 0
+  is_last = each(false, true)
+  door = door_taken(edit colony, equal_doors(100_000), n => {
+    largest = max(largest, n)
+    if is_last { n - 1 } else { 0 }
+  })
+
+  expect largest <= 65_536
+  expect door == if is_last { 99_999 } else { 0 }
+}
+
+test "a number that's out of range is refused among 100,000 doors" {
+  var colony = lone_ant()
+  expect colony.run(equal_doors(100_000), 1, n => n) fails BadRandomNumber { .. }
+  expect colony == lone_ant()
+}
