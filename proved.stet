@@ -74,6 +74,23 @@ pub fn search_in_range(
   colony.run(rules, rounds, limit => (numbers.pop() else 0).floor_mod(limit))
 }
 
+pub data AskedOutOfRange {}
+
+// Whatever the rules offer, the source is only ever asked for an n from 1 to 65,536.
+pub fn search_with_small_source(
+  edit colony: Colony<Int>,
+  rules: AnyRules<Int>,
+  rounds: Size,
+  edit numbers: List<Int>,
+) {
+  claim never fails AskedOutOfRange {}
+
+  colony.run(rules, rounds, limit => {
+    if not (1 <= limit <= 65_536) { fail AskedOutOfRange {} }
+    numbers.pop() else fail OutOfNumbers {}
+  })
+}
+
 // A colony reads back just as it was saved, in either format.
 pub proof fn reads_back(colony: Colony<Int>) {
   claim json.is_copy(json.try_decode<Colony<Int>>(json.encode(colony)), colony)

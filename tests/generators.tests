@@ -27,26 +27,45 @@ fn door_taken(edit colony: Colony<Int>, doors: Doors, random_below: fn(Int) -> I
   answer.pieces[0]
 }
 
-// How often each door is taken in 20,000 rounds.
-fn visits(doors: Doors, random_below: fn(Int) -> Int) -> List<Int> {
+// How often each door is taken in this many rounds.
+fn visits(doors: Doors, rounds: Size, random_below: fn(Int) -> Int) -> List<Int> {
   var colony = lone_ant(), counts = List.filled(doors.appeals.size, 0)
-  for _ in 0..20_000 { counts[door_taken(edit colony, doors, random_below)] += 1 }
+  for _ in 0..rounds { counts[door_taken(edit colony, doors, random_below)] += 1 }
   counts
 }
 
 test "a 32-bit number modulo n takes equal doors equally often" {
   var rng = random.new(1)
-  for count in visits(equal_doors(10), n => rng.below(1 << 32) % n) { expect 1800 <= count <= 2200 }
+  for count in visits(equal_doors(10), 20_000, n => rng.below(1 << 32) % n) {
+    expect 1800 <= count <= 2200
+  }
 }
 
 test "a 31-bit generator takes doors in proportion to their appeals" {
   var x = 1
-  counts = visits(Doors { appeals: [1.0, 3.0] }, n => {
+  counts = visits(Doors { appeals: [1.0, 3.0] }, 20_000, n => {
     x = x * 48271 % 2147483647
     x % n
   })
 
   expect 14_700 <= counts[1] <= 15_300
+}
+
+type Width = Int where 16 <= it <= 62
+
+test "a generator of any width gives each door its chance" (
+  appeals: [u8; 4],
+  bits: Width,
+  seed: Int,
+) {
+  doors = Doors { appeals: List.filled_by(4, door => 1.0 + F64(appeals[door])) }
+  total = doors.appeals.sum(appeal => appeal)
+  var rng = random.new(seed)
+
+  // The margin is over eight standard deviations.
+  for door, count in visits(doors, 2000, n => rng.below(1 << bits) % n) {
+    expect (F64(count) / 2000.0 - doors.appeals[door] / total).abs() < 0.09
+  }
 }
 
 test "the first and last of 100,000 doors are reached by small numbers" {
