@@ -10,15 +10,13 @@ SPEC.md leaves these open. Each says what the package does today.
   rounds in a row erase all that the defaults have learned. They could leave strengths alone instead.
 - **Should an answer's length have a limit?** It has none. If the offers never run out, the round
   never ends, and its memory grows until the program dies. A setting could make that a failure.
-- **Should a 32-bit source of random numbers be enough?** It isn't, and that can't be detected. With
-  ten equal offers, `next_u32() % n` picks the first every time. A draw could ask for several small
-  numbers instead, which would change what every seed finds.
 - **Should a rate that's too small to learn anything be refused?** One below about 1e-16 is accepted.
 
 ## Rules that must always hold
 1. An answer only has pieces that I offered, each at the step where it was chosen.
 2. No strength is ever below my floor or above my ceiling.
-3. Every piece that I offer can be chosen, whatever has been learned.
+3. Every piece that I offer can be chosen, whatever has been learned, though my source of random
+   numbers is never asked for an n above 65,536.
 4. A dead end makes nothing stronger, and is never given to me as an answer.
 5. The best cost never rises, and it's the cost that I gave for the best answer.
 6. A round strengthens the choices in its best answer, and lets all the others fade.
@@ -35,7 +33,8 @@ SPEC.md leaves these open. Each says what the package does today.
   just short of the ceiling.
 - No offer has less than about one chance in four billion against its step's favorite.
 - A piece that's offered twice in one step has both chances.
-- A step with a single offer takes no random number.
+- A step with a single offer takes no random number. Any other takes four, each below 65,521, so a
+  generator needs at least 16 bits.
 - Offers that all have no appeal count as equally appealing. Beside an infinite appeal, a finite
   one counts as none.
 - If nothing is offered at the start, the answer is the empty one, unless `cost` calls it a dead end.

@@ -63,7 +63,7 @@ An offer's chance is in proportion to its appeal, times its piece's strength, ti
 ## The colony
 | Name | What it does |
 |-|-|
-| `run(rules, rounds, random_below)` | Runs more rounds. `random_below(n)` gives any number from 0 to n - 1, each equally likely. n is above 2^32, so one 32-bit number isn't enough: it would only ever pick a step's first offers. |
+| `run(rules, rounds, random_below)` | Runs more rounds. `random_below(n)` gives any number from 0 to n - 1, each equally likely. n is never above 65,536, so a 31-bit or 32-bit number modulo n will do. |
 | `run_round(rules, random_below)` | Runs one round, and returns its `best` answer and its count of `dead_ends`. |
 | `restarted()` | Returns a new colony with the same settings and strengths, no best, and 0 rounds. The old one is unchanged. |
 | `best` | The cheapest answer so far, with its `pieces` and `cost`, or none. |
@@ -117,7 +117,8 @@ It prints `The old best won't do: its piece at step 2 isn't offered`, and then `
 ## What's proved
 - After any round that succeeds, the best answer is one that the rules of that round allow, at the cost that they give it, wherever the colony came from. Rules that disagree with the old best are refused before any ant sets out.
 - An answer has only pieces that your rules offered at that step. It's finished, it isn't a dead end, and its cost is the one that your rules give it.
-- Every offer of a step is in that step's draw, and has a random number that picks it, whatever has been learned. An answer is made of the pieces that won.
+- Every offer of a step is in that step's draw, and has random numbers that pick it, whatever has been learned. An answer is made of the pieces that won.
+- `random_below` is never asked for an n above 65,536, and a draw ends whatever numbers it's given.
 - An ant counts as a dead end just when your rules call what it built one.
 - A round runs all of its ants, and its best is the cheapest answer that they built.
 - Every strength is between the floor and the ceiling.
@@ -129,8 +130,8 @@ It prints `The old best won't do: its piece at step 2 isn't offered`, and then `
 - A restarted colony has the old one's settings and strengths, no best, and 0 rounds.
 - A colony that's saved as JSON or bytes reads back as it was.
 
-The code is generic, and the proofs are checked with the demo's rules and with tables that can describe any finite problem (proved.stet), for Int pieces and for one kind of record. Three are for Int pieces alone: that every offer has a number that picks it, that `run` doesn't fail, and that a colony reads back. The proofs assume that the rules give the same result each time they're asked, and that your code runs no colony inside a round. They cover the calls that return, so they don't rule out a panic, or an ant that never stops.
+The code is generic, and the proofs are checked with the demo's rules and with tables that can describe any finite problem (proved.stet), for Int pieces and for one kind of record. Five are for Int pieces alone: that every offer has numbers that pick it, the limit on n, what a restarted colony has, that `run` doesn't fail, and that a colony reads back. The proofs assume that the rules give the same result each time they're asked, and that your code runs no colony inside a round. They cover the calls that return, so they don't rule out a panic, or an ant that never stops.
 
-These are only tested: that an offer's chance is in proportion to its appeal and strengths, that your random numbers reach the draw unchanged, that strengths start halfway, that the first ant wins a tie within a round, that faded choices are forgotten, that a refusal names what disagrees, that the check is one ant's work and only adds pieces that are on offer, that one long answer takes about as long as many short ones with as many offers, that a resumed search goes on exactly as an unbroken one would (with numbers, texts, records, pairs, variants, optionals and lists as pieces), that learning beats guessing, and the examples above.
+These are only tested: that an offer's chance is in proportion to its appeal and strengths, even with a small generator, that your random numbers reach the draw unchanged, that any number out of range is refused, that strengths start halfway, that the first ant wins a tie within a round, that faded choices are forgotten, that a refusal names what disagrees, that the check is one ant's work and only adds pieces that are on offer, that one long answer takes about as long as many short ones with as many offers, that a resumed search goes on exactly as an unbroken one would (with numbers, texts, records, pairs, variants, optionals and lists as pieces), that learning beats guessing, and the examples above.
 
 These are checked at run time: appeals, costs and random numbers, and the settings and strengths of a saved colony as it's read. Its best answer isn't checked until a round is run. Making a Settings that's out of range panics.

@@ -150,7 +150,7 @@ spec fn winners<Piece: Key + Copy + Owned>() -> [Piece] {
 }
 
 // A law about `choose`, which is only here for its claim: whatever has been chosen and learned,
-// each offer has a random number that picks it.
+// each offer has random numbers that pick it.
 pub fn can_choose<Piece: Key + Copy + Owned>(
   ant: Ant<Piece>,
   offers: [Offer<Piece>],
@@ -163,7 +163,7 @@ pub fn can_choose<Piece: Key + Copy + Owned>(
   claim succeeds and result
 
   var scout = copy ant, chooser = copy ant
-  ticket = lottery.first_ticket(scout.weigh(offers, strengths), wanted)
-  piece = chooser.choose(offers, strengths, limit => if ticket < limit { ticket } else { -1 })
+  var script = lottery.Script.to_win(scout.weigh(offers, strengths), wanted)
+  piece = chooser.choose(offers, strengths, limit => script.next_below(limit))
   piece == offers[wanted].piece
 }

@@ -62,7 +62,7 @@ pub fn Colony.restarted(self) -> Colony<Piece> {
 }
 
 // Runs this many more rounds. `random_below(n)` has to give a number in 0..n, as `rng.below` does.
-// If a round fails, those before it are kept.
+// n is never above 65,536. If a round fails, those before it are kept.
 pub fn Colony.run<Piece: Key + Copy + Owned, R: Rules<Piece>, E>(
   edit self,
   rules: R,

@@ -2,6 +2,7 @@ import bytes
 import codec
 import json
 import random
+import ./lottery { numbers_per_draw }
 
 // Any rules at all, for up to three steps among three pieces: the table says what's allowed after
 // each partial answer, and what it costs if nothing is.
@@ -111,10 +112,11 @@ Doors is Rules<Int> {
 // Runs a round in which each ant draws the middle ticket of the next of `aims`. That opens the door
 // that was aimed at, as long as the doors' strengths are close.
 fn aim(edit colony: Colony<Int>, doors: Doors, aims: [Int]) -> Round<Int> {
-  var next = 0
+  var asked = 0
   colony.run_round(doors, limit => {
-    next += 1
-    limit * (2 * aims[next - 1] + 1) / (2 * doors.costs.size)
+    door = aims[asked / numbers_per_draw]
+    asked += 1
+    limit * (2 * door + 1) / (2 * doors.costs.size)
   })
 }
 
@@ -176,7 +178,10 @@ test "an offer with no appeal stays a last resort once all have faded to a very 
   open = Fork { allowed: [], cost: 1 }
   var colony = Colony<Int>.new(Settings { ants: 1, rate: 0.5, floor: 1e-200 })
   colony.run(Maze { forks: [start, closed, closed] }, 700, _ => 0)
-  round = colony.run_round(Maze { forks: [start, open, open] }, limit => limit / 1_000_000)
+
+  // These numbers draw the ticket that's under a millionth of the way along.
+  var numbers: List<Int> = [0, 4000, 0, 0]
+  round = colony.run_round(Maze { forks: [start, open, open] }, _ => numbers.remove(0))
   expect round.best == Answer<Int> { pieces: [1], cost: 1.0 }
 }
 
@@ -204,8 +209,9 @@ test "a run that fails keeps the rounds before that one, and can go on" (seed: I
   var rng = random.new(seed), expected = colony_of(2)
   expected.run(doors, finished, n => rng.below(n))
 
-  // Each ant takes one number, so they run out at the next round's first ant or its second.
-  var same_rng = random.new(seed), colony = colony_of(2), numbers_left = 2 * finished + each(0, 1)
+  // Each ant has one draw, so the numbers run out at each point of the next round's two draws.
+  var same_rng = random.new(seed), colony = colony_of(2)
+  var numbers_left = 2 * finished * numbers_per_draw + each(0..2 * numbers_per_draw)
   expect colony.run(doors, 5, n => {
     numbers_left -= 1
     if numbers_left < 0 { fail OutOfNumbers {} }

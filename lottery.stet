@@ -7,6 +7,15 @@
 // could all hold this many, and the total would still fit in an Int.
 const most_extra_tickets = 1 << 32
 
+// A draw asks for a few small numbers, so that a small generator will do, and uses them as the
+// digits of a large one. The base is the largest prime below 65,536. With a power of two, `x % n`
+// would only keep a generator's low bits, which in a simple one soon repeat.
+const base = 65_521
+pub const numbers_per_draw = 4
+
+// How many ways those digits can come up. It's more than any Int, so no ticket is left out.
+const outcome_count: i128 = i128(base) * base * base * base
+
 // The caller's source of random numbers was asked for one in 0..limit, and gave `number`.
 pub data BadRandomNumber { number: Int, limit: Int }
 
@@ -20,12 +29,44 @@ pub fn draw<E>(weights: [F64], random_below: fn(Int) -> Int fails E) -> Int
   require weights.size > 0
 
   claim if succeeds { 0 <= result < weights.size }
+  claim terminates
 
   if weights.size == 1 { return 0 }
+  winner(weights, random_outcome(random_below))
+}
+
+// Returns the position of the entrant who wins if this outcome comes up.
+fn winner(weights: [F64], outcome: i128) -> Int {
+  proved require weights.size > 0 and 0 <= outcome < outcome_count
+
+  claim 0 <= result < weights.size
+
   tickets = deal_tickets(weights)
-  limit = tickets.sum()
-  number = random_below(limit)
-  holder_of(tickets, number) else fail BadRandomNumber { number, limit }
+  ticket = ticket_for(outcome, tickets.sum())
+  prove 0 <= ticket < tickets.sum()  // This rules out the panic, which no claim would notice.
+  holder_of(tickets, ticket) else panic("every ticket has a holder")
+}
+
+// Returns a number in 0..outcome_count, each equally likely.
+fn random_outcome<E>(random_below: fn(Int) -> Int fails E) -> i128 fails BadRandomNumber | E {
+  claim if succeeds { 0 <= result < outcome_count }
+
+  var outcome: i128 = 0
+  for _ in 0..numbers_per_draw {
+    number = random_below(base)
+    if not (0 <= number < base) { fail BadRandomNumber { number, limit: base } }
+    outcome = outcome * base + number
+  }
+
+  outcome
+}
+
+// Shares the outcomes among the tickets, in order. One ticket may get a single outcome more than
+// another. Drawing again would even that out, but might never end.
+fn ticket_for(outcome: i128, ticket_count: Int) -> Int {
+  claim if 0 <= outcome < outcome_count and ticket_count > 0 { 0 <= result < ticket_count }
+
+  Int(outcome * ticket_count / outcome_count)
 }
 
 // Returns `value` as a share of `largest`, from 0 to 1. Testing for a tie first gives an answer
@@ -38,6 +79,7 @@ pub fn share_of(value: F64, largest: F64) -> F64 {
 fn deal_tickets(weights: [F64]) -> List<Int> {
   claim result.size == weights.size
   claim every count in result { count >= 1 }
+  claim result.sum() >= weights.size
 
   var heaviest = 0.0
   for weight in weights {
@@ -68,24 +110,71 @@ fn holder_of(tickets: [Int], number: Int) -> Int? {
   none
 }
 
-// A law about `draw`, which is only here for its claim: whatever the weights are, an entrant wins
-// if the number of its first ticket comes up, and that number is one that can be drawn.
+// A law about `draw`, which is only here for its claim: whatever the weights are, there are random
+// numbers by which an entrant wins, and each is in the range that's asked for.
 pub fn can_win(weights: [F64], entrant: Int) -> Bool fails BadRandomNumber {
   require 0 <= entrant < weights.size
 
   claim succeeds and result
 
-  ticket = first_ticket(weights, entrant)
-  draw(weights, limit => if ticket < limit { ticket } else { -1 }) == entrant
+  var script = Script.to_win(weights, entrant)
+  draw(weights, limit => script.next_below(limit)) == entrant
 }
 
-// Returns the lowest random number by which this entrant wins. Only laws need it.
-pub fn first_ticket(weights: [F64], entrant: Int) -> Int {
+// A source that gives the numbers for one draw. Only laws need it.
+pub type Script { numbers: [Int; numbers_per_draw], given: Size = 0 }
+
+pub fn Script.to_win(weights: [F64], entrant: Int) -> Script {
+  proved require 0 <= entrant < weights.size
+
+  claim result.given == 0 and every number in result.numbers { 0 <= number < base }
+  claim winner(weights, value_of(result.numbers)) == entrant
+
+  outcome = first_outcome(first_ticket(weights, entrant), deal_tickets(weights).sum())
+  Script { numbers: digits_of(outcome) }
+}
+
+// If it has no number that's below the limit, it gives one that will be refused.
+pub fn Script.next_below(edit self, limit: Int) -> Int {
+  number = @numbers.get(@given) else -1
+  @given += 1
+  if number < limit { number } else { -1 }
+}
+
+spec fn value_of(digits: [Int; numbers_per_draw]) -> Int {
+  ((digits[0] * base + digits[1]) * base + digits[2]) * base + digits[3]
+}
+
+fn digits_of(outcome: i128) -> [Int; numbers_per_draw] {
+  proved require 0 <= outcome < outcome_count
+
+  claim every digit in result { 0 <= digit < base }
+  claim value_of(result) == outcome
+
+  [
+    Int(outcome / base / base / base),
+    Int(outcome / base / base % base),
+    Int(outcome / base % base),
+    Int(outcome % base),
+  ]
+}
+
+// Returns the lowest outcome by which this ticket wins.
+fn first_outcome(ticket: Int, ticket_count: Int) -> i128 {
+  proved require 0 <= ticket < ticket_count
+
+  claim 0 <= result < outcome_count and ticket_for(result, ticket_count) == ticket
+
+  (ticket * outcome_count + ticket_count - 1) / ticket_count
+}
+
+// Returns the lowest ticket that this entrant holds.
+fn first_ticket(weights: [F64], entrant: Int) -> Int {
   // A plain `require` would let a law panic for an entrant that was left out, and so still hold.
   proved require 0 <= entrant < weights.size
 
   claim holder_of(deal_tickets(weights), result) == entrant
-  claim result < deal_tickets(weights).sum()
+  claim 0 <= result < deal_tickets(weights).sum()
 
   tickets = deal_tickets(weights)
   first = tickets[..entrant].sum()

@@ -32,3 +32,28 @@ test "a random number that's out of range is refused" {
   expect draw([1.0, 1.0], _ => -1) fails BadRandomNumber { number: -1, .. }
   expect draw([1.0, 1.0], n => n) fails BadRandomNumber { .. }
 }
+
+test "each of a draw's numbers is checked" {
+  bad = each(Int.min_value(), -1, base, Int.max_value())
+  var numbers = List.filled(numbers_per_draw, 0)
+  numbers[each(0..numbers_per_draw)] = bad
+  expect draw([1.0, 1.0], _ => numbers.remove(0)) fails BadRandomNumber { number: bad, limit: base }
+}
+
+test "an entrant with no weight has about one chance in four billion against the favorite" {
+  count = deal_tickets([0.0, 1.0]).sum()
+  expect ticket_for(outcome_count / 4_300_000_000, count) == 0
+  expect ticket_for(outcome_count / 4_290_000_000, count) == 1
+}
+
+test "a generator whose low bits soon repeat doesn't repeat its draws" {
+  var x = 1, outcomes = Set<i128>()
+  for _ in 0..20_000 {
+    outcomes.add(random_outcome(n => {
+      x = (x * 1664525 + 1013904223) % (1 << 32)
+      x % n
+    }))
+  }
+
+  expect outcomes.size == 20_000
+}

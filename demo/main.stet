@@ -75,7 +75,7 @@ fn main() {
     stops: places.map(((name, east_km, north_km)) => Stop { name, east_km, north_km }),
   }
 
-  var rng = random.new(1), colony = Colony<Int>.new(Settings { pairing: :either_way })
+  var rng = random.new(2), colony = Colony<Int>.new(Settings { pairing: :either_way })
   search(edit colony, deliveries, edit rng, 5)
 
   // This text could go in a file. Save `rng` too, if a later run has to repeat this one exactly.

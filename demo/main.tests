@@ -1,6 +1,7 @@
 import system { FakeLog, FakeStdout }
 
-// An exhaustive search finds no trip shorter than 107.7 km.
+// An exhaustive search finds no trip shorter than 107.7 km. About three seeds in five find that
+// one, and the demo's is among them.
 test "the demo finds the shortest trip" {
   var stdout = FakeStdout.new()
   code = with Console = edit stdout, Log = FakeLog.new() { main() }

@@ -11,10 +11,13 @@ fn expect_learning_nears<R: Rules<Int>>(optimum: F64, rules: R, pairing: Pairing
   expect 3.0 * learning < guessing
 }
 
+// A mean of just four searches misses that mark for about one set of seeds in 20.
+const seed_count = 16
+
 // How much more than the optimum the best answer costs, over several searches.
 fn mean_excess<R: Rules<Int>>(optimum: F64, rules: R, settings: Settings) -> F64 {
   var total = 0.0
-  for seed in 0..4 {
+  for seed in 0..seed_count {
     var rng = random.new(seed), colony = Colony<Int>.new(settings)
     colony.run(rules, 100, n => rng.below(n))
     best = colony.best else panic("these problems have no dead ends")
@@ -22,7 +25,7 @@ fn mean_excess<R: Rules<Int>>(optimum: F64, rules: R, settings: Settings) -> F64
     total += best.cost - optimum
   }
 
-  total / 4.0
+  total / F64(seed_count)
 }
 
 // Offers the numbers below `count` that haven't been used. They all appeal alike.
