@@ -1,16 +1,7 @@
 # Notes
 
 ## Open questions
-SPEC.md leaves these open. Each says what the package does today.
-- **Is "the best" the round's best answer, or the best ever found?** The round's. An old record
-  isn't strengthened again unless an ant rebuilds it.
-- **What is a "pairing"?** It depends on the problem, so it's a setting. By default, it's a piece
-  and the one that comes straight after it.
-- **What happens in a round with nothing but dead ends?** Every strength fades, so 56 such
-  rounds in a row erase all that the defaults have learned. They could leave strengths alone instead.
-- **Should an answer's length have a limit?** It has none. If the offers never run out, the round
-  never ends, and its memory grows until the program dies. A setting could make that a failure.
-- **Should a rate that's too small to learn anything be refused?** One below about 1e-16 is accepted.
+None.
 
 ## Rules that must always hold
 1. An answer only has pieces that I offered, each at the step where it was chosen.
@@ -26,6 +17,10 @@ SPEC.md leaves these open. Each says what the package does today.
 9. A refused round changes nothing.
 
 ## Other rules
+- The best answer ever found isn't strengthened again unless it's also a round's best.
+- Every strength fades in a round of nothing but dead ends, so 56 such rounds in a row erase all
+  that the defaults have learned.
+- Any rate above 0, up to 1, is accepted, though one below about 1e-16 learns nothing.
 - Of answers that cost the same, the first one found is kept.
 - A choice that an answer makes several times is reinforced once.
 - How much a choice gains doesn't depend on the cost, so costs can have any scale or sign.

@@ -58,6 +58,8 @@ It prints `food and stove: 85`. demo/main.stet plans a round trip, shows its pro
 
 A piece can be anything that can be a Map's key. To learn where a piece belongs, put the place in it, as in `(slot, job)`. To let an answer stop early, offer a piece that means "stop".
 
+An answer's length has no limit. So rules that can go round in circles must count their steps in the partial answer, and call too many a dead end: offer nothing more, and give no cost. Otherwise a round may never end.
+
 An offer's chance is in proportion to its appeal, times its piece's strength, times the strength of its pairing with what came before. To make appeals count for more, square them. An offer with no appeal is a last resort, with about one chance in four billion against the favorite.
 
 ## The colony
