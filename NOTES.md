@@ -14,10 +14,16 @@ None.
 7. A search that I save and resume goes on exactly as if it hadn't stopped.
 8. After any round that succeeds, the best answer is one that the rules of that round allow, at the
    cost that they give it, wherever the colony came from.
-9. A refused round changes nothing.
+9. A suggestion or a round that fails changes nothing.
+10. An answer of mine, suggested or polished, is kept or learned from only if my rules allow it, and
+    only at the cost that they give it.
+11. Polishing never makes a round's best worse than its ants' best. A polisher that never beats them
+    leaves the search exactly as it would be without one.
+12. My rules are never asked to add a piece that they haven't just offered.
 
 ## Other rules
-- The best answer ever found isn't strengthened again unless it's also a round's best.
+- The best answer ever found isn't strengthened again unless it's also a round's best, or I suggest
+  it with lessons.
 - Every strength fades in a round of nothing but dead ends, so 56 such rounds in a row erase all
   that the defaults have learned.
 - Any rate above 0, up to 1, is accepted, though one below about 1e-16 learns nothing.
@@ -37,5 +43,13 @@ None.
   `:first` is only learned with `:in_order` and `:either_way`.
 - The check of the best answer reports the first thing that disagrees. If the new cost isn't finite,
   that's `BadRules.cost`, as it is for an ant, since a new colony wouldn't help.
+- The check of a suggested or polished answer also reports the first thing that's wrong. It doesn't
+  look at appeals, so a negative or NaN one is only refused when an ant meets it.
+- An empty list from my polisher is an answer, and is checked like any other. Only none is "nothing".
+- An answer that goes to my polisher uses up the count, whatever comes back.
+- Only the ants' answers of the same round count as repeats. One is still polished if it was in an
+  earlier round, or if my polisher has already returned the same pieces.
+- Each polished answer is checked before the next goes to my polisher, so a failure stops it there.
+- A polished run that fails keeps its earlier rounds, but doesn't tell me how many they dropped.
 - A colony's settings are fixed when it's made.
 - A setting, `best` or `rounds` that has been taken out of a colony's JSON is read as its default.
