@@ -61,26 +61,66 @@ Disagreement is Shown {
   }
 }
 
+// Why the rules don't allow a list of pieces.
+pub type BadAnswer =
+  // The piece at this step isn't on offer. The first step is 1.
+  | not_offered(Int)
+  // Something is still on offer after the last piece.
+  | unfinished
+  | dead_end
+
+// This is a result and not a failure, so that it can't be mistaken for a failure of the user's own.
+pub type Verdict = allowed(F64) | refused(BadAnswer)
+
+// Builds an answer from these pieces, and returns its cost or the first thing that's wrong with it.
+pub fn judge<Piece: Key + Owned, R: Rules<Piece>>(rules: R, pieces: [Piece]) -> Verdict
+    fails BadRules | R.Failure {
+  claim if succeeds and result is :allowed(cost) {
+    cost.is_finite() and allows(rules, pieces, cost)
+  }
+
+  claim if succeeds and result is :refused(flaw) { has_flaw(rules, pieces, flaw) }
+
+  // It only fails on a finished answer, whose cost fails or isn't finite.
+  claim if fails {
+    is_finished(rules, pieces)
+      and ((rules.cost(partial_after(rules, pieces)) is some(cost)
+          and not cost.is_finite()) catch _ {
+            true
+          })
+  }
+
+  var partial = rules.start()
+  for at, piece in pieces {
+    invariant identical(partial, partial_after(rules, pieces[..at]))
+    invariant were_offered(rules, pieces[..at])
+
+    offers = rules.offers(partial)
+    offer =
+      offers.first_where(other => other.piece == piece) else return :refused(:not_offered(at + 1))
+    rules.add(edit partial, offer.piece)
+  }
+
+  if not rules.offers(partial).is_empty() { return :refused(:unfinished) }
+  cost = rules.cost(partial) else return :refused(:dead_end)
+  if not cost.is_finite() { fail BadRules.cost(cost) }
+  :allowed(cost)
+}
+
 // Builds a colony's best answer again, and fails unless these rules agree with it.
 pub fn check_best<Piece: Key + Owned, R: Rules<Piece>>(rules: R, best: Answer<Piece>)
     fails BadRules | R.Failure {
   claim succeeds == is_valid_answer(rules, best)
 
-  var partial = rules.start()
-  for at, piece in best.pieces {
-    invariant identical(partial, partial_after(rules, best.pieces[..at]))
-    invariant were_offered(rules, best.pieces[..at])
-
-    offers = rules.offers(partial)
-    offer = offers.first_where(other => other.piece == piece)
-      else fail BadRules.stale_best(:not_offered(at + 1))
-    rules.add(edit partial, offer.piece)
+  how: Disagreement = match judge(rules, best.pieces) {
+    :allowed(cost) if cost == best.cost => return
+    :allowed(cost) => :cost_changed(best.cost, cost)
+    :refused(:not_offered(step)) => :not_offered(step)
+    :refused(:unfinished) => :unfinished
+    :refused(:dead_end) => :dead_end
   }
 
-  if not rules.offers(partial).is_empty() { fail BadRules.stale_best(:unfinished) }
-  cost = rules.cost(partial) else fail BadRules.stale_best(:dead_end)
-  if not cost.is_finite() { fail BadRules.cost(cost) }
-  if cost != best.cost { fail BadRules.stale_best(:cost_changed(best.cost, cost)) }
+  fail BadRules.stale_best(how)
 }
 
 // What the rules make of these pieces, added in order.
@@ -107,13 +147,36 @@ pub spec fn were_offered<Piece: Key, R: Rules<Piece>>(rules: R, pieces: [Piece])
   }
 }
 
-// Whether the rules allow this answer, agree that it's finished and isn't a dead end, and give it
-// this cost.
+// Whether each piece was on offer, and nothing is after the last.
+spec fn is_finished<Piece: Key, R: Rules<Piece>>(rules: R, pieces: [Piece]) -> Bool {
+  were_offered(rules, pieces) and rules.offers(partial_after(rules, pieces)).size == 0
+}
+
+// Whether the rules allow these pieces, agree that they're finished and aren't a dead end, and give
+// them this cost.
+pub spec fn allows<Piece: Key, R: Rules<Piece>>(rules: R, pieces: [Piece], cost: F64) -> Bool {
+  is_finished(rules, pieces) and (rules.cost(partial_after(rules, pieces)) catch _ { none }) == cost
+}
+
 pub spec fn is_valid_answer<Piece: Key, R: Rules<Piece>>(rules: R, answer: Answer<Piece>) -> Bool {
-  partial = partial_after(rules, answer.pieces)
-  were_offered(rules, answer.pieces)
-    and rules.offers(partial).size == 0
-    and (rules.cost(partial) catch _ { none }) == answer.cost
+  allows(rules, answer.pieces, answer.cost)
+}
+
+// Whether this is the first thing that's wrong with these pieces.
+pub spec fn has_flaw<Piece: Key, R: Rules<Piece>>(
+  rules: R,
+  pieces: [Piece],
+  flaw: BadAnswer,
+) -> Bool {
+  match flaw {
+    :not_offered(step) => 1 <= step <= pieces.size
+      and were_offered(rules, pieces[..step - 1])
+      and every offer in rules.offers(partial_after(rules, pieces[..step - 1])) {
+        offer.piece != pieces[step - 1]
+      }
+    :unfinished => were_offered(rules, pieces) and not is_finished(rules, pieces)
+    :dead_end => were_offered(rules, pieces) and is_dead_end(rules, pieces)
+  }
 }
 
 // Whether the rules have nothing more to offer after these pieces, and give them no cost.
