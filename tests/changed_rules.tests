@@ -1,46 +1,8 @@
 // Resuming README.md's bag under rules that have changed.
 import ant_colony { BadRules, Colony, Offer, Rules, Settings }
-import json { Json }
+import json
 import random
-
-data Item { name: Text, kilos: Int, value: Int }
-
-Item is Json
-
-const tent = Item { name: "tent", kilos: 6, value: 60 }
-const stove = Item { name: "stove", kilos: 5, value: 45 }
-const food = Item { name: "food", kilos: 5, value: 40 }
-
-// The defaults are README.md's rules.
-data Packing {
-  items: List<Item> = [tent, stove, food],
-  max_kilos: Int = 10,
-  appeal_power: Int = 1,
-  fee: F64 = 0.0,
-  is_food_banned: Bool = false,
-}
-
-Packing is Rules<Item> {
-  fn start(self) -> List<Item> { [] }
-
-  fn offers(self, bag: List<Item>) -> List<Offer<Item>> {
-    room = @max_kilos - bag.sum(item => item.kilos)
-    allowed = @items.filter(item => item.kilos <= room and not bag.has(item))
-    allowed.map(item => {
-      Offer { piece: item, appeal: (F64(item.value) / F64(item.kilos)).powi(@appeal_power) }
-    })
-  }
-
-  fn add(self, edit bag: List<Item>, item: Item) {
-    if not @offers(bag).any(offer => offer.piece == item) { panic("that wasn't offered") }
-    bag.push(item)
-  }
-
-  fn cost(self, bag: List<Item>) -> F64? {
-    if @is_food_banned and bag.has(food) { return none }
-    @fee - F64(bag.sum(item => item.value))
-  }
-}
+import ./bag { Item, Packing, food, stove, tent }
 
 // The colony after 50 rounds, both as it is and as it's read back from JSON.
 fn packed() -> Colony<Item> {

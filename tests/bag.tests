@@ -1,0 +1,42 @@
+// README.md's bag, for other tests to use.
+import ant_colony { Offer, Rules }
+import json { Json }
+
+pub data Item { name: Text, kilos: Int, value: Int }
+
+pub Item is Json
+
+pub const tent = Item { name: "tent", kilos: 6, value: 60 }
+pub const stove = Item { name: "stove", kilos: 5, value: 45 }
+pub const food = Item { name: "food", kilos: 5, value: 40 }
+
+// The defaults are README.md's rules.
+pub data Packing {
+  items: List<Item> = [tent, stove, food],
+  max_kilos: Int = 10,
+  appeal_power: Int = 1,
+  fee: F64 = 0.0,
+  is_food_banned: Bool = false,
+}
+
+pub Packing is Rules<Item> {
+  fn start(self) -> List<Item> { [] }
+
+  fn offers(self, bag: List<Item>) -> List<Offer<Item>> {
+    room = @max_kilos - bag.sum(item => item.kilos)
+    allowed = @items.filter(item => item.kilos <= room and not bag.has(item))
+    allowed.map(item => {
+      Offer { piece: item, appeal: (F64(item.value) / F64(item.kilos)).powi(@appeal_power) }
+    })
+  }
+
+  fn add(self, edit bag: List<Item>, item: Item) {
+    if not @offers(bag).any(offer => offer.piece == item) { panic("that wasn't offered") }
+    bag.push(item)
+  }
+
+  fn cost(self, bag: List<Item>) -> F64? {
+    if @is_food_banned and bag.has(food) { return none }
+    @fee - F64(bag.sum(item => item.value))
+  }
+}
