@@ -18,6 +18,7 @@ pub type Offer<Piece> = problem.Offer<Piece>
 pub type Answer<Piece> = problem.Answer<Piece>
 pub type BadRules = problem.BadRules
 pub type Disagreement = problem.Disagreement
+pub type BadAnswer = problem.BadAnswer
 pub type BadRandomNumber = lottery.BadRandomNumber
 
 pub type Settings = tuning.Settings
@@ -33,8 +34,8 @@ pub type Strengths<Piece: Key + Copy + Owned> = learning.Strengths<Piece>
 pub type Colony<Piece: Key + Copy + Owned> {
   pub readonly strengths: Strengths<Piece>,
 
-  // The cheapest answer so far, or none if every ant has reached a dead end. Of several that tie,
-  // it's the first.
+  // The cheapest answer so far, or none if there hasn't been one. Of several that tie, it's the
+  // first.
   pub readonly best: Answer<Piece>? = none,
   pub readonly rounds: Size = 0,
 }
@@ -45,6 +46,9 @@ pub Colony<Piece: Bytes<For>> is Bytes
 
 // What happened in one round. `best` is none if all of its ants reached dead ends.
 pub data Round<Piece> { best: Answer<Piece>? = none, dead_ends: Size = 0 }
+
+// What came of a suggestion.
+pub data Suggestion { cost: F64, is_new_best: Bool }
 
 pub fn Colony.new(settings: Settings = Settings {}) -> Colony<Piece> {
   claim result.best is none and result.rounds == 0 and result.strengths.learned.is_empty()
@@ -59,6 +63,68 @@ pub fn Colony.restarted(self) -> Colony<Piece> {
   claim result.best is none and result.rounds == 0 and identical(result.strengths, @strengths)
 
   Colony { strengths: @strengths }
+}
+
+// Offers the colony an answer of your own, which becomes `best` if it's cheaper. Either way, each
+// lesson moves the strengths as a round would whose best was this answer. It fails with `BadAnswer`
+// if the rules don't allow the pieces, or as a round does if they disagree with `best`, and then
+// changes nothing.
+pub fn Colony.suggest<Piece: Key + Copy + Owned, R: Rules<Piece>>(
+  edit self,
+  rules: R,
+  pieces: [Piece],
+  lessons: Size,
+) -> Suggestion fails BadAnswer | BadRules | R.Failure {
+  claim if fails { identical(self, old self) }
+  claim @rounds == old @rounds and identical(@strengths.settings, old @strengths.settings)
+
+  // It's accepted just when the rules agree with the old best and allow the pieces.
+  claim if succeeds {
+    is_valid(rules, old @best) and problem.allows(rules, pieces, result.cost)
+  }
+
+  claim if fails and is_valid(rules, old @best) {
+    every cost: F64 {
+      not (cost.is_finite() and problem.allows(rules, pieces, cost))
+    }
+  }
+
+  // It becomes the best just when it's cheaper, or there was none.
+  claim if succeeds {
+    result.is_new_best == not (old @best is some(rival) and rival.cost <= result.cost)
+  }
+
+  claim if succeeds {
+    if result.is_new_best {
+      @best is some(best) and best.pieces == pieces and best.cost == result.cost
+    } else {
+      identical(@best, old @best)
+    }
+  }
+
+  claim if succeeds { is_valid(rules, @best) and is_no_worse(@best, old @best) }
+
+  // Each lesson moves each strength by just what a round would.
+  claim if succeeds {
+    every choice: Choice<Piece> {
+      is_made = learning.makes_choice(pieces, @strengths.settings.pairing, choice)
+      @strengths.get(choice)
+        == @strengths.settings.strength_after_rounds((old @strengths).get(choice), is_made, lessons)
+    }
+  }
+
+  if @best is some(best) { problem.check_best(rules, best) }
+
+  answer = match problem.judge(rules, pieces) {
+    :allowed(cost) => Answer<Piece> { pieces, cost }
+    :refused(flaw) => fail flaw
+  }
+
+  for _ in 0..lessons { @strengths.learn_from(pieces) }
+
+  suggestion = Suggestion { cost: answer.cost, is_new_best: beats(answer, @best) }
+  if suggestion.is_new_best { @best = answer }
+  suggestion
 }
 
 // Runs this many more rounds. `random_below(n)` has to give a number in 0..n, as `rng.below` does.

@@ -37,6 +37,27 @@ fn Maze.allows(self, answer: Answer<Int>) -> Bool {
   @offers(answer.pieces).is_empty() and @cost(answer.pieces) == answer.cost
 }
 
+// The first thing that's wrong with these pieces, if anything is.
+fn Maze.flaw_in(self, pieces: [Int]) -> BadAnswer? {
+  for at, piece in pieces {
+    offers = @offers(copy pieces[..at])
+    if offers.all(offer => offer.piece != piece) { return :not_offered(at + 1) }
+  }
+
+  if not @offers(copy pieces).is_empty() { return :unfinished }
+  if @cost(copy pieces) is none { :dead_end } else { none }
+}
+
+// Every list of up to three of a maze's pieces.
+fn every_path() -> List<List<Int>> {
+  var paths: List<List<Int>> = [[]]
+  for at in 0..1 + 3 + 9 {
+    for piece in 0..3 { paths.push(paths[at] + [piece]) }
+  }
+
+  paths
+}
+
 fn every_choice() -> List<Choice<Int>> {
   var choices = List<Choice<Int>>()
   for a in 0..3 {
@@ -89,6 +110,37 @@ test "as a maze changes, a round runs just when it allows the best answer" (
 
     maze.forks[at % maze.forks.size] = fork
   }
+}
+
+test "a maze takes just the suggestions that it allows" (maze: Maze, settings: Settings) {
+  var colony = Colony<Int>.new(settings)
+  for pieces in every_path() {
+    before = copy colony
+    if maze.flaw_in(pieces) is some(flaw) {
+      expect colony.suggest(maze, pieces, 1) fails BadAnswer(flaw)
+      expect colony == before
+    } else {
+      told = colony.suggest(maze, pieces, 1)
+      answer = Answer<Int> { pieces, cost: told.cost }
+      expect maze.allows(answer) and colony.rounds == 0
+      expect told.is_new_best == (told.cost < (before.best?.cost else F64.infinity()))
+      expect colony.best == if told.is_new_best { answer } else { before.best }
+    }
+  }
+}
+
+test "a lesson teaches just what a round does" (maze: Maze, settings: Settings, seed: Int) {
+  var rng = random.new(seed), colony = Colony<Int>.new(Settings { ..settings, ants: 1 })
+  colony.run(maze, 3, n => rng.below(n))
+
+  // Numbers that are all 0 pick the first offer, so each round has the same best.
+  var taught = copy colony
+  lessons = each(1, 4)
+  answer = colony.run_round(maze, _ => 0).best else return
+  colony.run(maze, lessons - 1, _ => 0)
+  _ = taught.suggest(maze, answer.pieces, lessons)
+  expect json.encode(taught.strengths) == json.encode(colony.strengths)
+  expect taught.best == colony.best and taught.rounds == 3
 }
 
 // An answer is a single door, and costs what's behind it.
@@ -278,6 +330,13 @@ test "the user's own failure reaches the user from the check of the best answer"
   expect colony == before
 }
 
+test "the user's own failure reaches the user from a suggestion" {
+  var colony = colony_of(1)
+  expect colony.suggest(Quote { price: none }, [], 1) fails NoQuote {}
+  expect colony == colony_of(1)
+  expect colony.suggest(Quote { price: 2.0 }, [], 1) == Suggestion { cost: 2.0, is_new_best: true }
+}
+
 test "a saved search resumes as if it hadn't stopped" (maze: Maze, settings: Settings, seed: Int) {
   var rng = random.new(seed), colony = Colony<Int>.new(Settings { ..settings, ants: 3 })
   colony.run(maze, each(0, 5), n => rng.below(n))
@@ -347,6 +406,9 @@ test "a saved colony that breaks the rules is refused" {
 test "a failure says what was wrong" {
   expect "{BadRules.appeal(-1.5)}" == "an appeal must be 0 or more, but the rules gave -1.5"
   expect "{BadRules.cost(F64.nan())}".starts_with("a cost must be finite, or none for a dead end")
+  expect "{BadAnswer.not_offered(2)}" == "the answer's piece at step 2 isn't offered"
+  expect "{BadAnswer.unfinished}".starts_with("the answer is unfinished")
+  expect "{BadAnswer.dead_end}" == "the answer is a dead end"
   expect "{BadRandomNumber { number: 9, limit: 9 }}" == "the random number 9 isn't from 0 to 8"
 }
 

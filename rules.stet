@@ -69,6 +69,16 @@ pub type BadAnswer =
   | unfinished
   | dead_end
 
+BadAnswer is Shown {
+  fn text(self) -> Text {
+    match self {
+      :not_offered(step) => "the answer's piece at step {step} isn't offered"
+      :unfinished => "the answer is unfinished, since more is on offer after its last piece"
+      :dead_end => "the answer is a dead end"
+    }
+  }
+}
+
 // This is a result and not a failure, so that it can't be mistaken for a failure of the user's own.
 pub type Verdict = allowed(F64) | refused(BadAnswer)
 

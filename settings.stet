@@ -61,6 +61,17 @@ internal spec fn Settings.strength_after(self, strength: F64, is_in_best: Bool) 
   }
 }
 
+// What that many rounds with the same best answer should make of a strength.
+internal spec fn Settings.strength_after_rounds(
+  self,
+  strength: F64,
+  is_in_best: Bool,
+  rounds: Int,
+) -> F64 {
+  if rounds <= 0 { return strength }
+  @strength_after(@strength_after_rounds(strength, is_in_best, rounds - 1), is_in_best)
+}
+
 // Rounding doesn't keep a strength from moving, unless the rate or the limits are extreme.
 pub proof fn strengths_move(settings: Settings, strength: F64) {
   require settings.rate >= 1e-6

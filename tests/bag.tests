@@ -1,5 +1,5 @@
 // README.md's bag, for other tests to use.
-import ant_colony { Offer, Rules }
+import ant_colony { Choice, Colony, Offer, Pairing, Rules, Settings }
 import json { Json }
 
 pub data Item { name: Text, kilos: Int, value: Int }
@@ -39,4 +39,13 @@ pub Packing is Rules<Item> {
     if @is_food_banned and bag.has(food) { return none }
     @fee - F64(bag.sum(item => item.value))
   }
+}
+
+// Every strength starts at 0.6.
+pub fn new_colony(pairing: Pairing = :unpaired) -> Colony<Item> {
+  Colony.new(Settings { ants: 20, rate: 0.5, floor: 0.2, ceiling: 1.0, pairing })
+}
+
+pub fn expect_strength(colony: Colony<Item>, choice: Choice<Item>, strength: F64) {
+  expect (colony.strengths.get(choice) - strength).abs() < 1e-12
 }
