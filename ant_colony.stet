@@ -227,17 +227,38 @@ pub fn Colony.run_round<Piece: Key + Copy + Owned, R: Rules<Piece>, E>(
     }
   }
 
+  round = @send_ants(rules, random_below, _ => {})
+  @end_round(round.best)
+  round
+}
+
+// Checks the best answer, and then runs a round's ants. Each answer is passed to `on_answer`.
+fn Colony.send_ants<Piece: Key + Copy + Owned, R: Rules<Piece>, E>(
+  self,
+  rules: R,
+  random_below: fn(Int) -> Int fails E,
+  on_answer: fn(Answer<Piece>),
+) -> Round<Piece> fails BadRules | BadRandomNumber | R.Failure | E {
   if @best is some(best) { problem.check_best(rules, best) }
 
   var round = Round<Piece> {}
   for _ in 0..@strengths.settings.ants {
     match ant.build(rules, @strengths, random_below) {
-      some(answer) => if beats(answer, round.best) { round.best = answer }
+      some(answer) => {
+        on_answer(answer)
+        if beats(answer, round.best) { round.best = answer }
+      }
       none => round.dead_ends += 1
     }
   }
 
-  if round.best is some(winner) {
+  round
+}
+
+// Learns from a round's best answer. It's the only part of a round that changes the colony, and it
+// can't fail.
+fn Colony.end_round(edit self, round_best: Answer<Piece>?) {
+  if round_best is some(winner) {
     @strengths.learn_from(winner.pieces)
     if beats(winner, @best) { @best = winner }
   } else {
@@ -245,7 +266,6 @@ pub fn Colony.run_round<Piece: Key + Copy + Owned, R: Rules<Piece>, E>(
   }
 
   @rounds += 1
-  round
 }
 
 fn beats<Piece>(answer: Answer<Piece>, best: Answer<Piece>?) -> Bool {
