@@ -1,0 +1,36 @@
+// Picks which of a round's answers go to the polisher.
+import ./rules { Answer }
+
+pub type PolishCount = Int where it >= 1
+
+// The cheapest few different answers of those that it's given. It holds at most twice as many as
+// it needs, however many ants there are.
+pub type Shortlist<Piece: Key + Copy + Owned> {
+  count: PolishCount,
+  answers: List<Answer<Piece>> = [],
+
+  // The pieces of each of `answers`. A repeat of one that has been let go costs the same and comes
+  // later, so it can't make the list either.
+  held: Set<List<Piece>> = Set(),
+}
+
+pub fn Shortlist.new(count: PolishCount) -> Shortlist<Piece> { Shortlist { count } }
+
+pub fn Shortlist.add(edit self, answer: Answer<Piece>) {
+  if not @held.add(answer.pieces) { return }
+  @answers.push(answer)
+  if @answers.size / 2 >= @count { @trim() }
+}
+
+// Returns up to `count` answers. Those that tie are in the order that they were added.
+pub fn Shortlist.cheapest_first(take self) -> List<Answer<Piece>> {
+  var shortlist = self
+  shortlist.trim()
+  shortlist.answers
+}
+
+fn Shortlist.trim(edit self) {
+  @answers.sort_by(answer => answer.cost)
+  if @answers.size <= @count { return }
+  for answer in @answers.split_off(@count) { _ = @held.swap_remove(answer.pieces) }
+}
