@@ -11,6 +11,7 @@ import ./ant
 import ./lottery
 import ./rules as problem
 import ./settings as tuning
+import ./shortlist { Shortlist }
 import ./strengths as learning
 
 pub trait Rules<Piece> = problem.Rules<Piece>
@@ -24,6 +25,7 @@ pub type BadRandomNumber = lottery.BadRandomNumber
 pub type Settings = tuning.Settings
 pub type Pairing = tuning.Pairing
 pub type AntCount = tuning.AntCount
+pub type PolishCount = shortlist.PolishCount
 pub type Rate = tuning.Rate
 pub type Strength = tuning.Strength
 
@@ -45,7 +47,16 @@ pub Colony<Piece: Json> is Json
 pub Colony<Piece: Bytes<For>> is Bytes
 
 // What happened in one round. `best` is none if all of its ants reached dead ends.
-pub data Round<Piece> { best: Answer<Piece>? = none, dead_ends: Size = 0 }
+pub data Round<Piece> {
+  best: Answer<Piece>? = none,
+  dead_ends: Size = 0,
+
+  // Whether `best` came from the polisher.
+  is_polished: Bool = false,
+
+  // Why each polished answer that the rules don't allow was dropped, in order.
+  dropped: List<BadAnswer> = [],
+}
 
 // What came of a suggestion.
 pub data Suggestion { cost: F64, is_new_best: Bool }
@@ -228,6 +239,36 @@ pub fn Colony.run_round<Piece: Key + Copy + Owned, R: Rules<Piece>, E>(
   }
 
   round = @send_ants(rules, random_below, _ => {})
+  @end_round(round.best)
+  round
+}
+
+// Runs one round, and then gives `count` of its ants' cheapest different answers to `polisher`,
+// the cheapest first. That returns other pieces to try, or none. The round learns from the cheapest
+// answer of all, and drops any that the rules don't allow. A round that fails changes nothing.
+pub fn Colony.run_polished_round<Piece: Key + Copy + Owned, R: Rules<Piece>, E>(
+  edit self,
+  rules: R,
+  random_below: fn(Int) -> Int fails E,
+  count: PolishCount,
+  polisher: fn(Answer<Piece>) -> List<Piece>? fails E,
+) -> Round<Piece> fails BadRules | BadRandomNumber | R.Failure | E {
+  var candidates = Shortlist<Piece>.new(count)
+  var round = @send_ants(rules, random_below, answer => candidates.add(answer))
+  for answer in candidates.cheapest_first() {
+    pieces = polisher(answer) else continue
+    match problem.judge(rules, pieces) {
+      :allowed(cost) => {
+        polished = Answer { pieces, cost }
+        if beats(polished, round.best) {
+          round.best = polished
+          round.is_polished = true
+        }
+      }
+      :refused(flaw) => round.dropped.push(flaw)
+    }
+  }
+
   @end_round(round.best)
   round
 }
