@@ -243,6 +243,24 @@ pub fn Colony.run_round<Piece: Key + Copy + Owned, R: Rules<Piece>, E>(
   round
 }
 
+// Runs this many more rounds as `run_polished_round` does, and returns how many polished answers
+// were dropped in all. If a round fails, those before it are kept.
+pub fn Colony.run_polished<Piece: Key + Copy + Owned, R: Rules<Piece>, E>(
+  edit self,
+  rules: R,
+  rounds: Size,
+  random_below: fn(Int) -> Int fails E,
+  count: PolishCount,
+  polisher: fn(Answer<Piece>) -> List<Piece>? fails E,
+) -> Int fails BadRules | BadRandomNumber | R.Failure | E {
+  var dropped = 0
+  for _ in 0..rounds {
+    dropped += @run_polished_round(rules, random_below, count, polisher).dropped.size
+  }
+
+  dropped
+}
+
 // Runs one round, and then gives `count` of its ants' cheapest different answers to `polisher`,
 // the cheapest first. That returns other pieces to try, or none. The round learns from the cheapest
 // answer of all, and drops any that the rules don't allow. A round that fails changes nothing.

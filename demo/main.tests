@@ -1,4 +1,4 @@
-import ant_colony { Pairing }
+import ant_colony { Answer, Pairing }
 import system { FakeLog, FakeStdout }
 
 // An exhaustive search finds no trip shorter than 107.7 km. About three seeds in five find that
@@ -27,4 +27,77 @@ test "a seed finds what it always has" {
   var rng = random.new(7), colony = Colony<Int>.new(Settings { ants: 2, pairing })
   colony.run(deliveries(), 10, n => rng.below(n))
   expect colony.best?.pieces == trip and rng.below(1_000_000) == 94_421
+}
+
+type Meddling = nothing | same | cut_short
+
+test "a polisher that never does better leaves the search as it was" {
+  settings = Settings { pairing: each(Pairing.all) }
+  var rng = random.new(2), plain = Colony<Int>.new(settings), taken = 0
+  plain.run(deliveries(), 30, n => {
+    taken += 1
+    rng.below(n)
+  })
+
+  meddling = each(Meddling.all)
+  var same_rng = random.new(2), colony = Colony<Int>.new(settings), also_taken = 0, calls = 0
+  dropped = colony.run_polished(
+    deliveries(),
+    30,
+    n => {
+      also_taken += 1
+      same_rng.below(n)
+    },
+    5,
+    answer => {
+      calls += 1
+      match meddling {
+        :nothing => none
+        :same => answer.pieces
+        :cut_short => copy answer.pieces[..answer.pieces.size - 1]
+      }
+    },
+  )
+
+  expect json.encode(colony) == json.encode(plain) and also_taken == taken
+  expect 30 < calls <= 150 and dropped == if meddling is :cut_short { calls } else { 0 }
+}
+
+// Reverses the first stretch of the trip where that makes it shorter.
+fn uncross(stops: [Stop], answer: Answer<Int>) -> List<Int>? {
+  trip = answer.pieces.map(stop => stops[stop])
+  for from in 1..trip.size {
+    for to in from + 2..trip.size {
+      now = distance(trip[from - 1], trip[from]) + distance(trip[to - 1], trip[to])
+      if distance(trip[from - 1], trip[to - 1]) + distance(trip[from], trip[to]) < now {
+        var pieces = copy answer.pieces
+        pieces[from..to].reverse()
+        return pieces
+      }
+    }
+  }
+
+  none
+}
+
+test "a polished search that's saved and resumed matches an unbroken one" {
+  rules = deliveries()
+  settings = Settings { ants: 3, pairing: each(Pairing.all) }
+  var rng = random.new(2), unbroken = Colony<Int>.new(settings)
+  expect unbroken.run_polished(rules, 10, n => rng.below(n), 2, trip => uncross(rules.stops, trip))
+    == 0
+
+  var same_rng = random.new(2), resumed = Colony<Int>.new(settings), improved = 0
+  for _ in 0..10 {
+    resumed = json.decode<Colony<Int>>(json.encode(resumed))
+    round = resumed.run_polished_round(
+      rules,
+      n => same_rng.below(n),
+      2,
+      trip => uncross(rules.stops, trip),
+    )
+    if round.is_polished { improved += 1 }
+  }
+
+  expect json.encode(resumed) == json.encode(unbroken) and improved > 0
 }

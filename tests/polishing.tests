@@ -29,6 +29,14 @@ test "a polished answer that the rules don't allow is dropped" {
   expect_strength(colony, :piece(each(stove, food)), 0.3)
 }
 
+test "a run says how many answers were dropped in all" {
+  var colony = new_colony()
+  expect colony.run_polished(packing, 4, _ => 0, 3, _ => [tent, stove]) == 4
+  expect colony.run_polished(packing, 2, _ => 0, 3, _ => [stove, food]) == 0
+  expect colony.run_polished(packing, 0, _ => 0, 3, _ => panic("it polished")) == 0
+  expect colony.rounds == 6 and colony.best == meal
+}
+
 test "a polished answer that only ties with the colony's best doesn't replace it" {
   var colony = new_colony()
   _ = colony.suggest(packing, [food, stove], 0)
@@ -53,6 +61,43 @@ test "the polisher's failure reaches the user, and the round changes nothing" {
     _ => fail BadAnswer.unfinished,
   ) fails BadAnswer.unfinished
   expect json.encode(colony) == json.encode(new_colony())
+}
+
+test "a polished run that fails keeps the rounds before that one" {
+  var colony = new_colony(), expected = new_colony(), calls = 0
+  _ = expected.run_polished(packing, 2, _ => 0, 3, _ => [stove, food])
+  expect colony.run_polished(packing, 5, _ => 0, 3, _ => {
+    calls += 1
+    if calls == 3 { fail OutOfPolish {} }
+    [stove, food]
+  }) fails OutOfPolish {}
+
+  expect colony == expected and calls == 3
+}
+
+data OutOfNumbers {}
+
+test "the source and the polisher can fail with different errors" {
+  var colony = new_colony()
+  has_numbers = each(false, true)
+  source = {
+    _ = colony.run_polished(
+      packing,
+      1,
+      _ => if has_numbers { 0 } else { fail OutOfNumbers {} },
+      1,
+      _ => fail OutOfPolish {},
+    )
+    "neither"
+  } catch error {
+    match error {
+      OutOfNumbers {} => "source"
+      OutOfPolish {} => "polisher"
+      else => "package"
+    }
+  }
+
+  expect source == if has_numbers { "polisher" } else { "source" }
 }
 
 test "a polished round refuses a stale best before anything else" {
