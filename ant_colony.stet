@@ -199,6 +199,11 @@ pub fn Colony.run_round<Piece: Key + Copy + Owned, R: Rules<Piece>, E>(
     result.dead_ends == ant.build<Piece, R>.calls.count(call => call.result is some(none))
   }
 
+  // It reports just what its ants found. A polished round starts from the same report.
+  claim if succeeds {
+    any Colony<Piece>.send_ants returned found { identical(result, found) }
+  }
+
   // The round's best is an answer that one of its ants built, and none built a cheaper one.
   claim if succeeds {
     any ant.build<Piece, R> returned built { identical(built, result.best) }
@@ -253,6 +258,27 @@ pub fn Colony.run_polished<Piece: Key + Copy + Owned, R: Rules<Piece>, E>(
   count: PolishCount,
   polisher: fn(Answer<Piece>) -> List<Piece>? fails E,
 ) -> Int fails BadRules | BadRandomNumber | R.Failure | E {
+  claim if succeeds { @rounds == old @rounds + rounds }
+  claim is_no_worse(@best, old @best)
+  claim if @rounds > old @rounds or is_valid(rules, old @best) { is_valid(rules, @best) }
+
+  // Even if it fails, the colony is just as the last round that succeeded left it.
+  claim @rounds
+    == old @rounds + Colony<Piece>.run_polished_round.calls.count(call => call.result is not none)
+  claim if @rounds == old @rounds { identical(self, old self) }
+  claim every Colony<Piece>.run_polished_round(left) returned _ {
+    left.rounds < @rounds or identical(self, left)
+  }
+
+  // No round's best is lost, and the first failure ends the run and reaches the caller.
+  claim every Colony<Piece>.run_polished_round returned round { is_no_worse(@best, round.best) }
+  claim before Colony<Piece>.run_polished_round { Colony<Piece>.run_polished_round never failed }
+  claim fails == (Colony<Piece>.run_polished_round failed _)
+
+  claim if succeeds {
+    result == Colony<Piece>.run_polished_round.calls.sum(call => call.result?.dropped.size else 0)
+  }
+
   var dropped = 0
   for _ in 0..rounds {
     dropped += @run_polished_round(rules, random_below, count, polisher).dropped.size
@@ -271,10 +297,82 @@ pub fn Colony.run_polished_round<Piece: Key + Copy + Owned, R: Rules<Piece>, E>(
   count: PolishCount,
   polisher: fn(Answer<Piece>) -> List<Piece>? fails E,
 ) -> Round<Piece> fails BadRules | BadRandomNumber | R.Failure | E {
+  claim if succeeds { @rounds == old @rounds + 1 } else { identical(self, old self) }
+  claim identical(@strengths.settings, old @strengths.settings)
+
+  // Whatever the polisher returns, these rules allow what's kept and learned from, at its cost.
+  claim if succeeds { is_valid(rules, @best) and is_valid(rules, result.best) }
+  claim if not is_valid(rules, old @best) { fails and ant.build<Piece, R> never called }
+
+  // The ants run as they do in any round, and `dead_ends` counts only theirs.
+  claim before ant.build<Piece, R>(its_rules, its_strengths) {
+    identical(its_rules, rules) and identical(its_strengths, old @strengths)
+  }
+
+  claim if succeeds { ant.build<Piece, R>.calls.size == @strengths.settings.ants }
+  claim if succeeds {
+    result.dead_ends == ant.build<Piece, R>.calls.count(call => call.result is some(none))
+  }
+
+  // The polisher waits for all the ants, never gets a dead end, and its failure isn't hidden.
+  claim before polish<Piece>(answer) {
+    ant.build<Piece, R>.calls.size == (old @strengths).settings.ants
+      and problem.is_valid_answer(rules, answer)
+  }
+
+  claim polish<Piece>.calls.size <= count
+  claim if succeeds { polish<Piece> never failed }
+
+  // No ant's answer is cheaper than the round's best, and nor is any allowed polished one.
+  claim if succeeds {
+    every ant.build<Piece, R> returned built { is_no_worse(result.best, built) }
+  }
+
+  claim if succeeds { is_no_worse_than_polished(rules, result.best) }
+
+  // The best that the ants found stands, unless the polisher returned something cheaper.
+  claim if succeeds {
+    any Colony<Piece>.send_ants returned found {
+      if result.is_polished {
+        not is_no_worse(found.best, result.best)
+      } else {
+        identical(result.best, found.best)
+      }
+    }
+  }
+
+  claim if succeeds and result.is_polished {
+    any polish<Piece> returned pieces { result.best is some(best) and pieces == best.pieces }
+  }
+
+  // The colony keeps the better of its old best and the round's, and the old one if they tie.
+  claim if succeeds {
+    identical(@best, if is_no_worse(old @best, result.best) { old @best } else { result.best })
+  }
+
+  // It learns from the round's best, once.
+  claim if succeeds {
+    every choice: Choice<Piece> {
+      is_in_best = result.best is some(winner)
+        and learning.makes_choice(winner.pieces, @strengths.settings.pairing, choice)
+      @strengths.get(choice)
+        == @strengths.settings.strength_after((old @strengths).get(choice), is_in_best)
+    }
+  }
+
   var candidates = Shortlist<Piece>.new(count)
-  var round = @send_ants(rules, random_below, answer => candidates.add(answer))
-  for answer in candidates.cheapest_first() {
-    pieces = polisher(answer) else continue
+  var round = @send_ants(rules, random_below, answer => {
+    invariant candidates.count == count
+    invariant every kept in candidates.answers { problem.is_valid_answer(rules, kept) }
+
+    candidates.add(answer)
+  })
+
+  for done, answer in candidates.cheapest_first() {
+    invariant polish<Piece>.calls.size == done
+    invariant is_no_worse_than_polished(rules, round.best)
+
+    pieces = polish(answer, polisher) else continue
     match problem.judge(rules, pieces) {
       :allowed(cost) => {
         polished = Answer { pieces, cost }
@@ -289,6 +387,14 @@ pub fn Colony.run_polished_round<Piece: Key + Copy + Owned, R: Rules<Piece>, E>(
 
   @end_round(round.best)
   round
+}
+
+// A claim can't name a closure's calls, so the polisher is only ever called through this.
+fn polish<Piece, E>(
+  answer: Answer<Piece>,
+  polisher: fn(Answer<Piece>) -> List<Piece>? fails E,
+) -> List<Piece>? fails E {
+  polisher(answer)
 }
 
 // Checks the best answer, and then runs a round's ants. Each answer is passed to `on_answer`.
@@ -333,6 +439,20 @@ fn beats<Piece>(answer: Answer<Piece>, best: Answer<Piece>?) -> Bool {
 
 spec fn is_no_worse<Piece>(best: Answer<Piece>?, other: Answer<Piece>?) -> Bool {
   if other is some(rival) { best is some(answer) and answer.cost <= rival.cost } else { true }
+}
+
+// Whether nothing that the polisher has returned so far is both allowed and cheaper than `best`.
+spec fn is_no_worse_than_polished<Piece: Key, R: Rules<Piece>>(
+  rules: R,
+  best: Answer<Piece>?,
+) -> Bool {
+  every polish<Piece> returned reply {
+    every cost: F64 {
+      if reply is some(pieces) and cost.is_finite() and problem.allows(rules, pieces, cost) {
+        best is some(answer) and answer.cost <= cost
+      }
+    }
+  }
 }
 
 internal spec fn is_valid<Piece: Key, R: Rules<Piece>>(rules: R, best: Answer<Piece>?) -> Bool {
