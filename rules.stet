@@ -103,7 +103,7 @@ pub fn judge<Piece: Key + Owned, R: Rules<Piece>>(rules: R, pieces: [Piece]) -> 
   var partial = rules.start()
   for at, piece in pieces {
     invariant identical(partial, partial_after(rules, pieces[..at]))
-    invariant were_offered(rules, pieces[..at])
+    invariant were_offered(rules, pieces[..at])  // It stops at the first piece that isn't.
 
     offers = rules.offers(partial)
     offer =
