@@ -1,17 +1,17 @@
 # ant_colony
 Ant colony optimization for Stet. It suits problems where a valid answer is easy to build piece by piece, and hard to alter without breaking it, such as routes, schedules, packings and teams.
 
-You say which pieces are allowed next, how appealing each looks, and what a finished answer costs. Each round builds many answers, strengthens the choices in the best one, and lets the rest fade. You get the best answer, the learned strengths, and a state that you can save and resume. It's a heuristic, so the best answer found may not be the best there is.
+You say which pieces are allowed next, how appealing each looks, and what a finished answer costs. Each round builds many answers, strengthens the choices in the best one, and lets the rest fade. You get the best answer, the learned strengths, and a state that you can save and resume. You can also suggest answers of your own, and polish the ants'. It's a heuristic, so the best answer found may not be the best there is.
 
 ## Using it
 Add it with `stet add DIR me/ant_colony`, where DIR is this folder. This program packs a bag:
 
 ```stet
 import random
-import me/ant_colony { BadRules, Colony, Offer, Rules, Settings }
+import me/ant_colony { BadAnswer, BadRules, Colony, Offer, Rules, Settings }
 
 data Item { name: Text, kilos: Int, value: Int }
-data Packing { items: List<Item>, max_kilos: Int }
+data Packing { items: List<Item>, max_kilos: Int, fee: Int = 0 }
 
 // A piece is an Item, and a partial answer is the list of those that are packed.
 Packing is Rules<Item> {
@@ -26,7 +26,7 @@ Packing is Rules<Item> {
   fn add(self, edit bag: List<Item>, item: Item) { bag.push(item) }
 
   // Lower is better, so a value counts as a negative cost.
-  fn cost(self, bag: List<Item>) -> F64? { -F64(bag.sum(item => item.value)) }
+  fn cost(self, bag: List<Item>) -> F64? { F64(@fee - bag.sum(item => item.value)) }
 }
 
 fn main() {
@@ -67,6 +67,9 @@ An offer's chance is in proportion to its appeal, times its piece's strength, ti
 |-|-|
 | `run(rules, rounds, random_below)` | Runs more rounds. `random_below(n)` gives any number from 0 to n - 1, each equally likely. n is never above 65,536, so a 31-bit or 32-bit number modulo n will do. |
 | `run_round(rules, random_below)` | Runs one round, and returns its `best` answer and its count of `dead_ends`. |
+| `suggest(rules, pieces, lessons)` | Checks an answer of yours, keeps it if it's the cheapest so far, and learns from it (see Suggesting). |
+| `run_polished(rules, rounds, random_below, count, polisher)` | Runs more rounds with a polisher (see Polishing), and returns how many polished answers were dropped. |
+| `run_polished_round(rules, random_below, count, polisher)` | Runs one such round. Beside `best` and `dead_ends`, it returns `is_polished`, which says whether `best` came from the polisher, and `dropped`, which has a `BadAnswer` for each answer that was dropped, in order. |
 | `restarted()` | Returns a new colony with the same settings and strengths, no best, and 0 rounds. The old one is unchanged. |
 | `best` | The cheapest answer so far, with its `pieces` and `cost`, or none. |
 | `rounds` | How many rounds have been run. |
@@ -90,8 +93,53 @@ Time goes with the number of offers, and with the number of strengths that have 
 
 A choice is forgotten once it has faded to the floor, so a long search doesn't keep growing. That takes up to 56 rounds with the defaults, and longer with a lower rate or floor.
 
+## Suggesting
+Between rounds, `suggest(rules, pieces, lessons)` gives the colony an answer of your own. Your rules give its cost. It becomes the best if it's cheaper, or if there's none, and a tie keeps the old one. You get its `cost` and `is_new_best`.
+
+Each lesson moves every strength just as a round would whose best was this answer, even if the colony knows a cheaper one. With 0 lessons, nothing is learned. Time goes with the number of lessons. Suggesting takes no random numbers, and counts no round.
+
+The colony first checks its own best, as a round does, and may fail with `BadRules.stale_best`. Then it checks your pieces. An offer with no appeal counts as offered. If your rules don't allow them, it fails with a `BadAnswer`:
+
+| `BadAnswer` | What's wrong |
+|-|-|
+| `:not_offered(step)` | The piece at this step isn't on offer. The first step is 1. |
+| `:unfinished` | Something is still on offer after the last piece. |
+| `:dead_end` | The answer is a dead end. |
+
+A cost that isn't finite is `BadRules.cost`, and if your `cost` fails, you get its error. A suggestion that fails changes nothing.
+
+## Polishing
+A polisher is your own way to improve an answer, such as uncrossing a trip's roads. It gets an answer, with its `pieces` and `cost`, and returns a list of pieces to try, or none. Add this to the end of the bag's `main`:
+
+```stet
+  // Start again with one ant, which packs the tent with this seed.
+  rng = random.new(2)
+  colony = Colony<Item>.new(Settings { ants: 1, pairing: :unpaired })
+
+  // The count is 3, and the polisher tries packing whatever was left behind.
+  round = colony.run_polished_round(packing, n => rng.below(n), 3, answer => {
+    packing.items.filter(item => not answer.pieces.has(item))
+  })
+
+  if round.best is some(best) { Console.print("{-best.cost}, polished: {round.is_polished}") }
+
+  // This one adds a tent, which never fits.
+  tent = packing.items[0]
+  dropped = colony.run_polished(packing, 4, n => rng.below(n), 3, answer => answer.pieces + [tent])
+  Console.print("{dropped} dropped")
+```
+It prints `85, polished: true`, and then `4 dropped`.
+
+- Once all of a round's ants have finished, `count` of their cheapest answers go to the polisher, or all if there are fewer. The count is 1 or more. The cheapest goes first, and ties go in the order that they were built. Dead ends never go.
+- An answer with the same pieces, in the same order, as an earlier one of that round is skipped, and doesn't use up the count.
+- What comes back is checked as a suggestion's pieces are, which is at most one more ant's work. If your rules don't allow it, it's dropped and the round goes on. It isn't counted in `dead_ends`.
+- The round's best is the cheapest of the ants' answers and the allowed polished ones. An ant's wins a tie, and then the one that was polished first. The round learns from that answer, once.
+- If your polisher or your `cost` fails, or a cost isn't finite, the round fails and changes nothing.
+
+The polisher isn't saved, so pass it again when you resume. If it needs random numbers, give it a generator of its own. A round holds at most twice `count` answers for it, however many ants there are.
+
 ## When your rules change
-Each round first builds the best answer again, if there is one, which is at most one more ant's work and takes no random numbers. Your rules agree with it if each piece is on offer at its step, nothing is on offer after the last, and the cost is exactly the same. Appeals may differ. If they disagree, the round changes nothing, and fails with `BadRules.stale_best(how)`:
+Each round or suggestion first builds the best answer again, if there is one, which is at most one more ant's work and takes no random numbers. Your rules agree with it if each piece is on offer at its step, nothing is on offer after the last, and the cost is exactly the same. Appeals may differ. If they disagree, it changes nothing, and fails with `BadRules.stale_best(how)`:
 
 | `how` | What disagrees |
 |-|-|
@@ -116,24 +164,48 @@ To go on after a refusal, use `restarted()`, which keeps what was learned. Add t
 ```
 It prints `The old best won't do: its piece at step 2 isn't offered`, and then `tent: 60`.
 
+To carry the old best over, suggest its pieces to the restarted colony. If the new rules allow it, it's the best again, at its new cost. Add this to the end of the bag's `main`, in place of the last example:
+
+```stet
+  dearer = Packing { ..packing, fee: 1 }
+  old_best = colony.best
+  colony = colony.restarted()
+  if old_best is some(answer) {
+    _ = colony.suggest(dearer, answer.pieces, 0) catch BadAnswer(why) {
+      Console.print("Going on without it: {why}")
+    }
+  }
+
+  if colony.best is some(best) { Console.print("Carried over: {-best.cost}") }
+  colony.run(dearer, 10, n => rng.below(n))
+```
+It prints `Carried over: 84`.
+
 ## What's proved
-- After any round that succeeds, the best answer is one that the rules of that round allow, at the cost that they give it, wherever the colony came from. Rules that disagree with the old best are refused before any ant sets out.
+- After any round or suggestion that succeeds, the best answer is one that the rules of that round allow, at the cost that they give it, wherever the colony came from. Rules that disagree with the old best are refused before any ant sets out.
 - An answer has only pieces that your rules offered at that step. It's finished, it isn't a dead end, and its cost is the one that your rules give it.
-- Every offer of a step is in that step's draw, and has random numbers that pick it, whatever has been learned. An answer is made of the pieces that won.
+- Every offer of a step is in that step's draw, and has random numbers that pick it, whatever has been learned. An ant's answer is made of the pieces that won.
 - `random_below` is never asked for an n above 65,536, and a draw ends whatever numbers it's given.
 - An ant counts as a dead end just when your rules call what it built one.
-- A round runs all of its ants, and its best is the cheapest answer that they built.
+- A round runs all of its ants. With no polisher, its best is the cheapest answer that they built.
+- A suggested or polished answer is only kept or learned from if your rules allow it, and at the cost that they give it.
+- A suggestion is accepted just when your rules agree with the old best and allow its pieces, and it becomes the best just when it's cheaper or there was none. Each lesson moves every strength as a round would, and no round is counted.
+- A `BadAnswer` from `suggest` names the first thing that's wrong, and never hides a stale best.
+- No ant's answer, and no allowed polished one, is cheaper than a polished round's best. It comes from the polisher only if it's cheaper than the ants' best. Otherwise the round's best is the ants' own, and the strengths and the colony's best change as they do with no polisher.
+- The polisher is called at most `count` times a round, after all the ants have finished, and only with answers that your rules allow.
+- Your rules are only asked to add a piece that's among the last offers that they gave.
 - Every strength is between the floor and the ceiling.
 - Each choice in a round's best answer gains `rate` of its distance to the ceiling, and every other loses `rate` of its strength, down to the floor. So a dead end earns nothing.
 - Rounding doesn't stall that. A fading strength that's above the floor falls, and a gaining one rises unless it's within a millionth of the ceiling. This is proved for a rate of at least 1e-6, and limits from 1e-50 to 1e50.
 - The best cost never rises, and is never above that of a round's best. A later round that only ties doesn't replace the best answer.
-- A round that fails leaves the colony as it was. `run` stops there, fails too, and keeps the rounds before it.
-- `run` doesn't fail if your appeals, costs and random numbers are in range, your rules agree with any best answer that it starts with, and your own code doesn't fail.
+- A suggestion or a round that fails leaves the colony as it was. `run` or `run_polished` stops there, fails too, and keeps the rounds before it.
+- `run` and `run_polished` don't fail if your appeals, costs and random numbers are in range, your rules agree with any best answer that it starts with, and your own code doesn't fail. So no list from the polisher fails a round just by breaking your rules.
+- `run_polished` returns the total of what its rounds say that they dropped.
 - A restarted colony has the old one's settings and strengths, no best, and 0 rounds.
 - A colony that's saved as JSON or bytes reads back as it was.
 
-The code is generic, and the proofs are checked with the demo's rules and with tables that can describe any finite problem (proved.stet), for Int pieces and for one kind of record. Five are for Int pieces alone: that every offer has numbers that pick it, the limit on n, what a restarted colony has, that `run` doesn't fail, and that a colony reads back. The proofs assume that the rules give the same result each time they're asked, and that your code runs no colony inside a round. They cover the calls that return, so they don't rule out a panic, or an ant that never stops.
+The code is generic, and the proofs are checked with tables that can describe any finite problem (proved.stet), for Int pieces and for one kind of record. Those about plain rounds are checked with the demo's rules too. Seven are for Int pieces alone: that every offer has numbers that pick it, the limit on n, what a restarted colony has, what a `BadAnswer` names, which pieces your rules are asked to add, that a run doesn't fail, and that a colony reads back. The proofs assume that the rules give the same result each time they're asked, and that your code runs no colony inside a round. They cover the calls that return, so they don't rule out a panic, or an ant that never stops.
 
-These are only tested: that an offer's chance is in proportion to its appeal and strengths, even with a small generator, that your random numbers reach the draw unchanged, that any number out of range is refused, that strengths start halfway, that the first ant wins a tie within a round, that faded choices are forgotten, that a refusal names what disagrees, that the check is one ant's work and only adds pieces that are on offer, that one long answer takes about as long as many short ones with as many offers, that a resumed search goes on exactly as an unbroken one would (with numbers, texts, records, pairs, variants, optionals and lists as pieces), that learning beats guessing, and the examples above.
+These are only tested: that an offer's chance is in proportion to its appeal and strengths, even with a small generator, that your random numbers reach the draw unchanged, that any number out of range is refused, that strengths start halfway, that the first ant wins a tie within a round, that faded choices are forgotten, that a stale best's refusal names what disagrees, that the check is one ant's work, which answers go to the polisher and in what order, that the first polished answer wins a tie, which answers a round lists as dropped and why, that a polisher that never beats the ants leaves the very same save and takes no random numbers, that a seed finds what it did before there was polishing, that one long answer takes about as long as many short ones with as many offers, that a resumed search goes on exactly as an unbroken one would (with numbers, texts, records, pairs, variants, optionals and lists as pieces), that learning beats guessing, and the examples above.
 
-These are checked at run time: appeals, costs and random numbers, and the settings and strengths of a saved colony as it's read. Its best answer isn't checked until a round is run. Making a Settings that's out of range panics.
+These are checked at run time: appeals, costs and random numbers, and the settings and strengths of a saved colony as it's read. Its best answer isn't checked until a round is run or an answer is suggested. Making a Settings that's out of range panics, and so does a count below 1 or a negative number of lessons.

@@ -1,23 +1,33 @@
 #!/bin/sh
-# Runs README.md's example in a project of its own, and expects what README.md says that it prints.
+# Runs README.md's examples in a project of its own, and expects what README.md says that they print.
 set -eu
 
 package=$PWD
+readme=$package/README.md
 project=$(mktemp -d)
 trap 'rm -rf "$project"' EXIT
 
 mkdir "$project/src"
 head -n 1 package.stet > "$project/package.stet"
 
-# The second block of code goes at the end of the first one's `main`.
-block() { awk -v wanted="$1" '/^```/ { fences++; next } fences == 2 * wanted - 1' README.md; }
-{ block 1 | sed '$d'; echo; block 2; echo '}'; } > "$project/src/main.stet"
-expected=$(grep '^It prints ' README.md | grep -o '`[^`]*`' | tr -d '`')
+block() { awk -v wanted="$1" '/^```/ { fences++; next } fences == 2 * wanted - 1' "$readme"; }
+prints() { grep '^It prints ' "$readme" | sed -n "$1p" | grep -o '`[^`]*`' | tr -d '`'; }
+
+expect_prints() {
+  printed=$(stet run src/main.stet)
+  if [ -z "$1" ] || [ "$printed" != "$1" ]; then
+    echo "README.md says that an example prints '$1', but it printed '$printed'" >&2
+    exit 1
+  fi
+}
 
 cd "$project"
+block 1 > src/main.stet
 stet add "$package" me/ant_colony
-printed=$(stet run src/main.stet)
-if [ -z "$expected" ] || [ "$printed" != "$expected" ]; then
-  echo "README.md says that its example prints '$expected', but it printed '$printed'" >&2
-  exit 1
-fi
+expect_prints "$(prints 1)"
+
+# Each later block of code goes, by itself, at the end of the first one's `main`.
+for number in $(seq 2 "$(grep -c '^```stet' "$readme")"); do
+  { block 1 | sed '$d'; echo; block "$number"; echo '}'; } > src/main.stet
+  expect_prints "$(prints 1; prints "$number")"
+done
