@@ -275,6 +275,8 @@ pub fn Colony.run_polished<Piece: Key + Copy + Owned, R: Rules<Piece>, E>(
   claim before Colony<Piece>.run_polished_round { Colony<Piece>.run_polished_round never failed }
   claim fails == (Colony<Piece>.run_polished_round failed _)
 
+  // Every round gets the same count, and all that they drop is counted.
+  claim before Colony<Piece>.run_polished_round(count: its_count) { its_count == count }
   claim if succeeds {
     result == Colony<Piece>.run_polished_round.calls.sum(call => call.result?.dropped.size else 0)
   }
