@@ -1,7 +1,11 @@
 # Notes
 
 ## Open questions
-None.
+- What should a change of settings do with a strength that's outside the new floor or ceiling? The
+  ticket says that the colony keeps what it has learned, and that such settings are accepted, but
+  SPEC.md says that strengths stay between the limits. For now rule 2 wins: just those strengths
+  move, at once, to the nearer limit. So a ceiling below all of them, or a floor above, leaves them
+  all equal, and changing it back doesn't undo that.
 
 ## Rules that must always hold
 1. An answer only has pieces that I offered, each at the step where it was chosen.
@@ -20,6 +24,10 @@ None.
 11. Polishing never makes a round's best worse than its ants' best. A polisher that never beats them
     leaves the search exactly as it would be without one.
 12. My rules are never asked to add a piece that they haven't just offered.
+13. A change of settings never alters my best answer, my count of rounds, the pairing, a setting that
+    I don't name, or a strength that's within the new limits.
+14. Every round and every lesson after a change follows the new settings.
+15. Changing settings to the values that they already have changes nothing.
 
 ## Other rules
 - The best answer ever found isn't strengthened again unless it's also a round's best, or I suggest
@@ -51,5 +59,7 @@ None.
   earlier round, or if my polisher has already returned the same pieces.
 - Each polished answer is checked before the next goes to my polisher, so a failure stops it there.
 - A polished run that fails keeps its earlier rounds, but doesn't tell me how many they dropped.
-- A colony's settings are fixed when it's made.
+- A change of limits doesn't put strengths halfway between the new ones, even before the first round.
+- A choice that new limits leave level with the baseline stays in `strengths.learned` until a round
+  or a lesson fades it.
 - A setting, `best` or `rounds` that has been taken out of a colony's JSON is read as its default.
