@@ -76,6 +76,26 @@ pub fn Colony.restarted(self) -> Colony<Piece> {
   Colony { strengths: @strengths }
 }
 
+// Changes the settings that you name, as in `change_settings(floor: 0.0001)`. A strength that's
+// outside the new limits moves to the nearer one, and all else is kept. If the settings that result
+// are out of range it panics, as making them for a new colony would.
+pub fn Colony.change_settings(
+  edit self,
+  ants: AntCount? = none,
+  rate: Rate? = none,
+  floor: Strength? = none,
+  ceiling: Strength? = none,
+) {
+  current = @strengths.settings
+  @strengths.change_settings(Settings {
+    ..current,
+    ants: ants else current.ants,
+    rate: rate else current.rate,
+    floor: floor else current.floor,
+    ceiling: ceiling else current.ceiling,
+  })
+}
+
 // Offers the colony an answer of your own, which becomes `best` if it's cheaper. Either way, each
 // lesson moves the strengths as a round would whose best was this answer. It fails with `BadAnswer`
 // if the rules don't allow the pieces, or as a round does if they disagree with `best`, and then

@@ -42,6 +42,16 @@ internal fn Strengths.scaled(self, choice: Choice<Piece>) -> F64 {
   @get(choice) / @settings.ceiling
 }
 
+// Takes on new settings. A strength that's outside their limits moves to the nearer one.
+internal fn Strengths.change_settings(edit self, settings: Settings) {
+  @settings = settings
+  @baseline = @baseline.clamp(settings.floor, settings.ceiling)
+
+  // Forgetting is left to `learn_from`. A learned strength may already equal the baseline, and
+  // dropping it here would alter a colony whose settings hadn't changed.
+  for _, edit strength in @learned { strength = strength.clamp(settings.floor, settings.ceiling) }
+}
+
 // Reinforces the choices that these pieces make, and fades all others.
 internal fn Strengths.learn_from(edit self, pieces: [Piece]) {
   claim identical(@settings, old @settings)

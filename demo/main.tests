@@ -29,6 +29,29 @@ test "a seed finds what it always has" {
   expect colony.best?.pieces == trip and rng.below(1_000_000) == 94_421
 }
 
+// Runs more rounds of the round trip, and returns how many random numbers they took.
+fn numbers_taken(edit colony: Colony<Int>, edit rng: random.Rng, rounds: Size) -> Int {
+  var taken = 0
+  colony.run(deliveries(), rounds, n => {
+    taken += 1
+    rng.below(n)
+  })
+
+  taken
+}
+
+test "changing the settings to what they are leaves the search as it was" {
+  settings = Settings { pairing: each(Pairing.all) }
+  var rng = random.new(2), plain = Colony<Int>.new(settings)
+  taken = numbers_taken(edit plain, edit rng, 30)
+
+  var same_rng = random.new(2), colony = Colony<Int>.new(settings)
+  taken_before = numbers_taken(edit colony, edit same_rng, 10)
+  colony.change_settings(settings.ants, settings.rate, settings.floor, settings.ceiling)
+  taken_after = numbers_taken(edit colony, edit same_rng, 20)
+  expect json.encode(colony) == json.encode(plain) and taken_before + taken_after == taken
+}
+
 type Meddling = nothing | same | cut_short
 
 test "a polisher that never does better leaves the search as it was" {

@@ -1,10 +1,12 @@
 // README.md's bag, for other tests to use.
 import ant_colony { Choice, Colony, Offer, Pairing, Rules, Settings }
+import bytes { Bytes }
 import json { Json }
 
 pub data Item { name: Text, kilos: Int, value: Int }
 
 pub Item is Json
+pub Item is Bytes
 
 pub const tent = Item { name: "tent", kilos: 6, value: 60 }
 pub const stove = Item { name: "stove", kilos: 5, value: 45 }
