@@ -112,6 +112,29 @@ test "as a maze changes, a round runs just when it allows the best answer" (
   }
 }
 
+test "as its settings change, a colony follows them and can still be saved" (
+  maze: Maze,
+  changes: List<(Few, Settings)>,
+  pairing: Pairing,
+  seed: Int,
+) {
+  var rng = random.new(seed), colony = Colony<Int>.new(Settings { pairing })
+  for (extra_ants, generated) in changes {
+    before = copy colony
+    settings = Settings { ..generated, ants: 1 + extra_ants, pairing }
+    colony.change_settings(settings.ants, settings.rate, settings.floor, settings.ceiling)
+    expect colony.strengths.settings == settings
+    expect colony.best == before.best and colony.rounds == before.rounds
+    expect json.decode<Colony<Int>>(json.encode(colony)) == colony
+
+    round = colony.run_round(maze, n => rng.below(n))
+    expect (round.best is none) == (round.dead_ends == settings.ants)
+    for choice in every_choice() {
+      expect settings.floor <= colony.strengths.get(choice) <= settings.ceiling
+    }
+  }
+}
+
 test "a maze takes just the suggestions that it allows" (maze: Maze, settings: Settings) {
   var colony = Colony<Int>.new(settings)
   for pieces in every_path() {

@@ -65,7 +65,11 @@ test "strengths stop at the floor and the ceiling, and faded ones are forgotten"
 
 type Few = Int where 0 <= it < 3
 
-test "strengths agree with a full table" (answers: List<List<Few>>, generated: Settings) {
+// Each step is an answer to learn from, perhaps after a change of settings.
+test "strengths agree with a full table" (
+  steps: List<(Settings?, List<Few>)>,
+  generated: Settings,
+) {
   limits = each(
     generated,
     Settings {},
@@ -75,11 +79,20 @@ test "strengths agree with a full table" (answers: List<List<Few>>, generated: S
     Settings { floor: 2.0, ceiling: 2.0 },
   )
 
-  settings = Settings { ..limits, pairing: each(Pairing.all) }
+  has_changes = each(false, true)
+  var settings = Settings { ..limits, pairing: each(Pairing.all) }
   var strengths = Strengths<Int>.new(settings)
   start = settings.floor + (settings.ceiling - settings.floor) / 2.0
   var singles = [start; 3], firsts = [start; 3], pairs = [[start; 3]; 3]
-  for answer in answers {
+  for (change, answer) in steps {
+    if has_changes and change is some(changed) {
+      settings = Settings { ..changed, pairing: settings.pairing }
+      strengths.change_settings(settings)
+      keep_within(settings, edit singles)
+      keep_within(settings, edit firsts)
+      for edit row in pairs { keep_within(settings, edit row) }
+    }
+
     strengths.learn_from(answer.map(piece => Int(piece)))
     for a in 0..3 {
       is_first = settings.pairing is :in_order | :either_way and answer.size > 0 and answer[0] == a
@@ -93,6 +106,13 @@ test "strengths agree with a full table" (answers: List<List<Few>>, generated: S
         expect strengths.get(:pairing(a, b)) == pairs[a][b]
       }
     }
+  }
+}
+
+fn keep_within(settings: Settings, edit row: [F64; 3]) {
+  for edit strength in row {
+    if strength < settings.floor { strength = settings.floor }
+    if strength > settings.ceiling { strength = settings.ceiling }
   }
 }
 
