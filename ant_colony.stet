@@ -86,6 +86,32 @@ pub fn Colony.change_settings(
   floor: Strength? = none,
   ceiling: Strength? = none,
 ) {
+  claim identical(@best, old @best) and @rounds == old @rounds
+
+  // Just the settings that are named change.
+  claim @strengths.settings.ants == (ants else old @strengths.settings.ants)
+  claim @strengths.settings.rate == (rate else old @strengths.settings.rate)
+  claim @strengths.settings.floor == (floor else old @strengths.settings.floor)
+  claim @strengths.settings.ceiling == (ceiling else old @strengths.settings.ceiling)
+  claim @strengths.settings.pairing == old @strengths.settings.pairing
+
+  // A strength only moves as far as the new limits force it to.
+  claim every choice: Choice<Piece> {
+    was = (old @strengths).get(choice)
+    @strengths.get(choice) == min(max(was, @strengths.settings.floor), @strengths.settings.ceiling)
+  }
+
+  // What was learned is never turned upside down.
+  claim every a: Choice<Piece> {
+    every b: Choice<Piece> {
+      if (old @strengths).get(a) <= (old @strengths).get(b) {
+        @strengths.get(a) <= @strengths.get(b)
+      }
+    }
+  }
+
+  claim if @strengths.settings == old @strengths.settings { identical(self, old self) }
+
   current = @strengths.settings
   @strengths.change_settings(Settings {
     ..current,
@@ -169,6 +195,12 @@ pub fn Colony.run<Piece: Key + Copy + Owned, R: Rules<Piece>, E>(
   claim if succeeds { @rounds == old @rounds + rounds }
   claim is_no_worse(@best, old @best)
   claim if @rounds > old @rounds or is_valid(rules, old @best) { is_valid(rules, @best) }
+
+  // Every round has the settings that the run began with, and they outlast it.
+  claim identical(@strengths.settings, old @strengths.settings)
+  claim before Colony<Piece>.run_round(colony) {
+    identical(colony.strengths.settings, old @strengths.settings)
+  }
 
   // Even if it fails, the colony is just as the last round that succeeded left it.
   claim @rounds
@@ -281,6 +313,12 @@ pub fn Colony.run_polished<Piece: Key + Copy + Owned, R: Rules<Piece>, E>(
   claim if succeeds { @rounds == old @rounds + rounds }
   claim is_no_worse(@best, old @best)
   claim if @rounds > old @rounds or is_valid(rules, old @best) { is_valid(rules, @best) }
+
+  // Every round has the settings that the run began with, and they outlast it.
+  claim identical(@strengths.settings, old @strengths.settings)
+  claim before Colony<Piece>.run_polished_round(colony) {
+    identical(colony.strengths.settings, old @strengths.settings)
+  }
 
   // Even if it fails, the colony is just as the last round that succeeded left it.
   claim @rounds

@@ -4,7 +4,10 @@
 // read from tables, which can describe any finite problem, and any list of random numbers.
 import bytes
 import json
-import ./ant_colony { BadAnswer, BadRules, Colony, Offer, PolishCount, Rules, Suggestion, is_valid }
+import ./ant_colony {
+  AntCount, BadAnswer, BadRules, Colony, Offer, PolishCount, Rate, Rules, Strength, Suggestion,
+  is_valid,
+}
 import ./rules { has_flaw }
 
 // Each partial answer has a number, and the empty one's is 0.
@@ -115,6 +118,37 @@ pub fn suggestion_of_records(
   lessons: Size,
 ) -> Suggestion {
   colony.suggest(rules, pieces, lessons)
+}
+
+// Whatever has been learned, a change is accepted if a new colony could have those settings.
+pub fn change_in_range(
+  edit colony: Colony<Int>,
+  ants: AntCount?,
+  rate: Rate?,
+  floor: Strength?,
+  ceiling: Strength?,
+) {
+  require (floor else colony.strengths.settings.floor)
+    <= (ceiling else colony.strengths.settings.ceiling)
+
+  claim never panics
+
+  colony.change_settings(ants, rate, floor, ceiling)
+}
+
+pub fn change_records_in_range(
+  edit colony: Colony<Record>,
+  ants: AntCount?,
+  rate: Rate?,
+  floor: Strength?,
+  ceiling: Strength?,
+) {
+  require (floor else colony.strengths.settings.floor)
+    <= (ceiling else colony.strengths.settings.ceiling)
+
+  claim never panics
+
+  colony.change_settings(ants, rate, floor, ceiling)
 }
 
 // A search is never refused if its appeals, costs and random numbers are all in range, and the
