@@ -1,7 +1,7 @@
 # ant_colony
 Ant colony optimization for Stet. It suits problems where a valid answer is easy to build piece by piece, and hard to alter without breaking it, such as routes, schedules, packings and teams.
 
-You say which pieces are allowed next, how appealing each looks, and what a finished answer costs. Each round builds many answers, strengthens the choices in the best one, and lets the rest fade. You get the best answer, the learned strengths, and a state that you can save and resume. You can also suggest answers of your own, and polish the ants'. It's a heuristic, so the best answer found may not be the best there is.
+You say which pieces are allowed next, how appealing each looks, and what a finished answer costs. Each round builds many answers, strengthens the choices in the best one, and lets the rest fade. You get the best answer, the learned strengths, and a state that you can save and resume. You can also suggest answers of your own, polish the ants', and change the settings as you go. It's a heuristic, so the best answer found may not be the best there is.
 
 ## Using it
 Add it with `stet add DIR me/ant_colony`, where DIR is this folder. This program packs a bag:
@@ -70,9 +70,11 @@ An offer's chance is in proportion to its appeal, times its piece's strength, ti
 | `suggest(rules, pieces, lessons)` | Checks an answer of yours, keeps it if it's the cheapest so far, and learns from it (see Suggesting). |
 | `run_polished(rules, rounds, random_below, count, polisher)` | Runs more rounds with a polisher (see Polishing), and returns how many polished answers were dropped. |
 | `run_polished_round(rules, random_below, count, polisher)` | Runs one such round. Beside `best` and `dead_ends`, it returns `is_polished`, which says whether `best` came from the polisher, and `dropped`, which has a `BadAnswer` for each answer that was dropped, in order. |
+| `change_settings(ants, rate, floor, ceiling)` | Changes the settings that you name, and keeps the others (see Changing settings). |
 | `restarted()` | Returns a new colony with the same settings and strengths, no best, and 0 rounds. The old one is unchanged. |
 | `best` | The cheapest answer so far, with its `pieces` and `cost`, or none. |
 | `rounds` | How many rounds have been run. |
+| `strengths.settings` | The settings that the colony has now. |
 | `strengths.get(choice)` | The strength of `:piece(a)`, `:pairing(a, b)` or `:first(a)`. |
 | `strengths.learned` | A Map of the choices that stand out. All others have `strengths.baseline`. |
 
@@ -84,7 +86,7 @@ A round fails with `BadRules` if an appeal is negative or NaN or a cost isn't fi
 |-|-|-|
 | `ants` | 20 | How many answers a round tries to build. |
 | `rate` | 0.1 | How fast strengths move, above 0 and up to 1. A lower rate searches longer before it settles. |
-| `floor`, `ceiling` | 0.003, 1 | The limits on a strength, which starts halfway between them. Raise the floor if the search settles too soon. |
+| `floor`, `ceiling` | 0.003, 1 | The limits on a strength, which starts halfway between them. Raise the floor if the search settles too soon. A large problem may want a lower floor (see Changing settings). |
 | `pairing` | `:in_order` | What counts as a pairing: a piece and the next one (`:in_order`), the same in both directions (`:either_way`), any two pieces (`:together`), or nothing (`:unpaired`). |
 
 Time goes with the number of offers, and with the number of strengths that have been learned. With every unvisited town on offer, a round of 20 ants took 3 ms for 100 towns, and 225 ms for 1,000. On a large problem, offer just the most promising pieces.
@@ -92,6 +94,26 @@ Time goes with the number of offers, and with the number of strengths that have 
 `:together` learns a strength for every two different pieces in an answer, so it costs far more. Picking 500 pieces of 1,000 came to 900,000 strengths, and 1.3 s a round.
 
 A choice is forgotten once it has faded to the floor, so a long search doesn't keep growing. That takes up to 56 rounds with the defaults, and longer with a lower rate or floor.
+
+## Changing settings
+Between rounds, `change_settings` changes any of `ants`, `rate`, `floor` and `ceiling`, up or down. Those that you don't name stay as they are, and the pairing can't be changed. Add this to the end of the bag's `main`:
+
+```stet
+  colony.change_settings(floor: 0.0001)
+  colony.change_settings(ants: 100, rate: 0.2)
+  colony.run(packing, 50, n => rng.below(n))
+
+  settings = colony.strengths.settings
+  Console.print("{colony.rounds} rounds, {settings.ants} ants, floor {settings.floor}")
+```
+It prints `100 rounds, 100 ants, floor 0.0001`.
+
+A large problem may want a lower floor, since many offers at the floor add up to a large chance of straying. On 400 towns, 200 rounds without polishing gave trips about 9% shorter with a floor of 0.0001 than with the default.
+
+- The colony keeps its best answer, its count of rounds, and every strength that's within the new limits.
+- A strength that's outside them moves at once to the nearer limit, and changing back doesn't restore it. So a floor above every strength, or a ceiling below, erases what was learned.
+- Settings that a new colony couldn't have panic here too. That includes a floor above the ceiling, so to move one past the other, name both in one call.
+- A change needs no rules and takes no random numbers. The new settings are saved with the colony, and a restarted colony has them.
 
 ## Suggesting
 Between rounds, `suggest(rules, pieces, lessons)` gives the colony an answer of your own. Your rules give its cost. It becomes the best if it's cheaper, or if there's none, and a tie keeps the old one. You get its `cost` and `is_new_best`.
@@ -201,11 +223,14 @@ It prints `Carried over: 84`.
 - A suggestion or a round that fails leaves the colony as it was. `run` or `run_polished` stops there, fails too, and keeps the rounds before it.
 - `run` and `run_polished` don't fail if your appeals, costs and random numbers are in range, your rules agree with any best answer that it starts with, and your own code doesn't fail. So no list from the polisher fails a round just by breaking your rules.
 - `run_polished` returns the total of what its rounds say that they dropped.
+- A change of settings sets those that you name. It never alters the others, the pairing, the best answer or the count of rounds. It moves only the strengths that are outside the new limits, each to the nearer one, so a weaker choice never overtakes a stronger.
+- A change never panics if the settings that result are in range. Changing settings to the values that they have changes nothing.
+- How many ants a round runs, and how a round or a lesson moves the strengths, follow the settings that the colony has at the time. No round or suggestion alters those.
 - A restarted colony has the old one's settings and strengths, no best, and 0 rounds.
 - A colony that's saved as JSON or bytes reads back as it was.
 
-The code is generic, and the proofs are checked with tables that can describe any finite problem (proved.stet), for Int pieces and for one kind of record. Those about plain rounds are checked with the demo's rules too. Seven are for Int pieces alone: that every offer has numbers that pick it, the limit on n, what a restarted colony has, what a `BadAnswer` names, which pieces your rules are asked to add, that a run doesn't fail, and that a colony reads back. The proofs assume that the rules give the same result each time they're asked, and that your code runs no colony inside a round. They cover the calls that return, so they don't rule out a panic, or an ant that never stops.
+The code is generic, and the proofs are checked with tables that can describe any finite problem (proved.stet), for Int pieces and for one kind of record. Those about plain rounds are checked with the demo's rules too. Seven are for Int pieces alone: that every offer has numbers that pick it, the limit on n, what a restarted colony has, what a `BadAnswer` names, which pieces your rules are asked to add, that a run doesn't fail, and that a colony reads back. The proofs assume that the rules give the same result each time they're asked, and that your code runs no colony inside a round. They cover the calls that return, so they don't rule out an ant that never stops, or a panic anywhere but in a change of settings.
 
-These are only tested: that an offer's chance is in proportion to its appeal and strengths, even with a small generator, that your random numbers reach the draw unchanged, that any number out of range is refused, that strengths start halfway, that the first ant wins a tie within a round, that faded choices are forgotten, that a stale best's refusal names what disagrees, that the check is one ant's work, which answers go to the polisher and in what order, that the first polished answer wins a tie, which answers a round lists as dropped and why, that a polisher that never beats the ants leaves the very same save and takes no random numbers, that a seed finds what it did before there was polishing, that one long answer takes about as long as many short ones with as many offers, that a resumed search goes on exactly as an unbroken one would (with numbers, texts, records, pairs, variants, optionals and lists as pieces), that learning beats guessing, and the examples above.
+These are only tested: that an offer's chance is in proportion to its appeal and strengths, even with a small generator, that your random numbers reach the draw unchanged, that any number out of range is refused, that a change to settings that are out of range panics, that strengths start halfway, that the first ant wins a tie within a round, that faded choices are forgotten, that a stale best's refusal names what disagrees, that the check is one ant's work, which answers go to the polisher and in what order, that the first polished answer wins a tie, which answers a round lists as dropped and why, that a polisher that never beats the ants leaves the very same save and takes no random numbers, that a seed finds what it did before there was polishing, that one long answer takes about as long as many short ones with as many offers, that a resumed search goes on exactly as an unbroken one would (with numbers, texts, records, pairs, variants, optionals and lists as pieces), that learning beats guessing, and the examples above.
 
-These are checked at run time: appeals, costs and random numbers, and the settings and strengths of a saved colony as it's read. Its best answer isn't checked until a round is run or an answer is suggested. Making a Settings that's out of range panics, and so does a count below 1 or a negative number of lessons.
+These are checked at run time: appeals, costs and random numbers, and the settings and strengths of a saved colony as it's read. Its best answer isn't checked until a round is run or an answer is suggested. Making a Settings that's out of range panics, and so does changing to one, a count below 1 or a negative number of lessons.
