@@ -204,33 +204,65 @@ To carry the old best over, suggest its pieces to the restarted colony. If the n
 It prints `Carried over: 84`.
 
 ## What's proved
-- After any round or suggestion that succeeds, the best answer is one that the rules of that round allow, at the cost that they give it, wherever the colony came from. Rules that disagree with the old best are refused before any ant sets out.
-- An answer has only pieces that your rules offered at that step. It's finished, it isn't a dead end, and its cost is the one that your rules give it.
-- Every offer of a step is in that step's draw, and has random numbers that pick it, whatever has been learned. An ant's answer is made of the pieces that won.
-- `random_below` is never asked for an n above 65,536, and a draw ends whatever numbers it's given.
+**Answers**
+- An answer has only pieces that your rules offered, each at its step. It's finished, it isn't a dead end, and its cost is the one that your rules give it. That goes for an ant's answer, and for any suggested or polished one that's kept or learned from.
+- Every offer can be chosen, whatever has been learned: there are random numbers that pick it.
+- `random_below` is never asked for an n above 65,536, and choosing a piece ends whatever numbers it gives.
 - An ant counts as a dead end just when your rules call what it built one.
-- A round runs all of its ants. With no polisher, its best is the cheapest answer that they built.
-- A suggested or polished answer is only kept or learned from if your rules allow it, and at the cost that they give it.
-- A suggestion is accepted just when your rules agree with the old best and allow its pieces, and it becomes the best just when it's cheaper or there was none. Each lesson moves every strength as a round would, and no round is counted.
-- A `BadAnswer` from `suggest` names the first thing that's wrong, and never hides a stale best.
-- No ant's answer, and no allowed polished one, is cheaper than a polished round's best. It comes from the polisher only if it's cheaper than the ants' best. Otherwise the round's best is the ants' own, and the strengths and the colony's best change as they do with no polisher.
-- The polisher is called at most `count` times a round, after all the ants have finished, and only with answers that your rules allow.
-- Your rules are only asked to add a piece that's among the last offers that they gave.
+
+**The best answer**
+- The best cost never rises, and is never above that of a round's best. A later round that only ties doesn't replace the best answer.
+- After a round or a suggestion succeeds, the rules that you gave it allow the best answer, at its cost, wherever the colony came from. Rules that disagree with the old best are refused before any ant sets out.
+
+**Strengths**
 - Every strength is between the floor and the ceiling.
 - Each choice in a round's best answer gains `rate` of its distance to the ceiling, and every other loses `rate` of its strength, down to the floor. So a dead end earns nothing.
-- Rounding doesn't stall that. A fading strength that's above the floor falls, and a gaining one rises unless it's within a millionth of the ceiling. This is proved for a rate of at least 1e-6, and limits from 1e-50 to 1e50.
-- The best cost never rises, and is never above that of a round's best. A later round that only ties doesn't replace the best answer.
+- Rounding doesn't stall that. A fading strength falls until it's at the floor, and a gaining one rises until it's within a millionth of the ceiling. This is proved for a rate of at least 1e-6, and limits from 1e-50 to 1e50.
+
+**Rounds and failures**
+- A round runs all of its ants. With no polisher, its best is the cheapest answer that they built.
 - A suggestion or a round that fails leaves the colony as it was. `run` or `run_polished` stops there, fails too, and keeps the rounds before it.
-- `run` and `run_polished` don't fail if your appeals, costs and random numbers are in range, your rules agree with any best answer that it starts with, and your own code doesn't fail. So no list from the polisher fails a round just by breaking your rules.
+- A run doesn't fail if your appeals, costs and random numbers are in range, your rules agree with any best answer that it starts with, and your own code doesn't fail. So a polished answer never fails a round just by breaking your rules.
+
+**Suggesting**
+- A suggestion is accepted just when your rules agree with the old best and allow its pieces. It becomes the best just when it's cheaper, or there was none.
+- Each lesson moves every strength as a round would, and no round is counted.
+- A `BadAnswer` from `suggest` names the first thing that's wrong, and never hides a stale best.
+
+**Polishing**
+- A round sends at most `count` answers to be polished. They go after all the ants have finished, and your rules allow each of them.
+- A round's best is the cheapest of the ants' answers and the allowed polished ones that it gets back. If none of those beats the ants' best, the round learns and keeps just what it would with no polisher.
 - `run_polished` returns the total of what its rounds say that they dropped.
-- A change of settings sets those that you name. It never alters the others, the pairing, the best answer or the count of rounds. It moves only the strengths that are outside the new limits, each to the nearer one, so a weaker choice never overtakes a stronger.
+
+The hand-over itself is only tested: that your polisher gets the right answers, once each and in order, and that what it returns reaches the round.
+
+**Settings, restarts and saves**
+- A change of settings sets those that you name. It never alters the others, the pairing, the best answer or the count of rounds.
+- It moves only the strengths that are outside the new limits, each to the nearer one. So a weaker choice may draw level with a stronger, but never overtakes it.
 - A change never panics if the settings that result are in range. Changing settings to the values that they have changes nothing.
 - How many ants a round runs, and how a round or a lesson moves the strengths, follow the settings that the colony has at the time. No round or suggestion alters those.
 - A restarted colony has the old one's settings and strengths, no best, and 0 rounds.
 - A colony that's saved as JSON or bytes reads back as it was.
 
-The code is generic, and the proofs are checked with tables that can describe any finite problem (proved.stet), for Int pieces and for one kind of record. Those about plain rounds are checked with the demo's rules too. Seven are for Int pieces alone: that every offer has numbers that pick it, the limit on n, what a restarted colony has, what a `BadAnswer` names, which pieces your rules are asked to add, that a run doesn't fail, and that a colony reads back. The proofs assume that the rules give the same result each time they're asked, and that your code runs no colony inside a round. They cover the calls that return, so they don't rule out an ant that never stops, or a panic anywhere but in a change of settings.
+**Calls of your rules**
+- Your rules are only asked to add a piece that they've just offered. This is proved for a suggestion, and for rounds that follow one. For other rounds, such as a new colony's first, it's only tested.
 
-These are only tested: that an offer's chance is in proportion to its appeal and strengths, even with a small generator, that your random numbers reach the draw unchanged, that any number out of range is refused, that a change to settings that are out of range panics, that strengths start halfway, that the first ant wins a tie within a round, that faded choices are forgotten, that a stale best's refusal names what disagrees, that the check is one ant's work, which answers go to the polisher and in what order, that the first polished answer wins a tie, which answers a round lists as dropped and why, that a polisher that never beats the ants leaves the very same save and takes no random numbers, that a seed finds what it did before there was polishing, that one long answer takes about as long as many short ones with as many offers, that a resumed search goes on exactly as an unbroken one would (with numbers, texts, records, pairs, variants, optionals and lists as pieces), that learning beats guessing, and the examples above.
+### Where the proofs stop
+- They assume that your rules give the same result each time they're asked, and that your code runs no colony inside a round.
+- They don't rule out an ant that never stops, or a panic anywhere but in a change of settings.
+- They cover any finite problem whose pieces are Ints, or one sample kind of record (proved.stet). Other kinds of piece run the same code, with no proof of their own.
+- Seven are for Int pieces alone: that every offer can be chosen, the limit on n, that a run doesn't fail, what a `BadAnswer` names, what a restarted colony has, that a save reads back, and which pieces your rules are asked to add.
 
-These are checked at run time: appeals, costs and random numbers, and the settings and strengths of a saved colony as it's read. Its best answer isn't checked until a round is run or an answer is suggested. Making a Settings that's out of range panics, and so does changing to one, a count below 1 or a negative number of lessons.
+### Only tested
+- **Chances.** An offer's chance is in proportion to its appeal and strengths, with a generator of 16 bits or more. Your random numbers are used unchanged, and any that's out of range is refused.
+- **Learning.** Strengths start halfway, faded choices are forgotten, and learning beats guessing.
+- **Ties.** If two ants tie in a round, the first wins. So does the first of two polished answers that tie.
+- **Refusals.** A change to settings that are out of range panics. A stale best's refusal names what disagrees. A round lists the polished answers that it dropped, and why.
+- **Repeating a search.** A seed finds what it did before there was polishing. A polisher that never beats the ants leaves the very same save, and takes no random numbers. A resumed search goes on exactly as an unbroken one would, with numbers, texts, records, pairs, variants, optionals and lists as pieces.
+- **Time.** Checking the best answer is one ant's work. One long answer takes about as long as many short ones with as many offers, if the same few pieces are offered at each step. With `:together` and new pieces at each step, such as `(slot, job)`, it takes far longer (see REVIEWS.md).
+- **The examples above** print what's shown.
+
+### Checked as it runs
+- Appeals, costs and random numbers are checked as they're used.
+- A saved colony's settings and strengths are checked to be in range as it's read. Its best answer isn't checked until a round is run or an answer is suggested.
+- Settings that are out of range panic, whether you make them or change to them. So do a count below 1 and a negative number of lessons.
