@@ -60,3 +60,48 @@ On a copy, each of these slips left all 143 claims proved, though the tests caug
   calls, and nothing ties those to the polisher's.
 - A round of a colony with no best asks the rules to add a piece that isn't on offer. That claim's
   rounds all come after a suggestion has succeeded.
+
+## 2027-01-08, again, at e058946
+No new bug. The code hasn't changed since the review above, so its bug and gaps still stand.
+
+### Gaps, for the owner to decide
+The package does as README.md says in each, so none counts as a bug. The first could hurt most.
+- **With the default pairing, a restarted colony can do far worse than a new one, without warning.**
+  Run README.md's bag for 100 rounds with `Settings {}`. Then lower the limit to 9 kilos, call
+  `restarted()` as README.md advises, and run 500 rounds. Just three answers are left, and the tent
+  is the best. It was found with 8 of the seeds 0 to 99, and as few with `:either_way`. A new colony
+  found it in one round, with all 100. A restarted one always found it in 500 with `:together`,
+  with the floor raised to 0.1, or with `:unpaired`, which README.md's example happens to use.
+  New pieces fare alike: after those 100 rounds, add a 10-kilo item worth 200 and run 500 more, and
+  just 22 of the 100 seeds pack it.
+- **Offering just the most promising pieces can undo polishing.** README.md suggests both. On 200
+  towns with the nearest 5 on offer, 59 or 60 of 60 uncrossed trips were dropped, on each of three
+  maps. One search ended at 1,475, against 1,098 with every town on offer, though the other two lost
+  nothing. With the nearest 10, over half were dropped. The run does report that count.
+- **README.md's bag goes wrong if it's copied for other items.** List the stove twice, and it still
+  prints `food and stove: 85`, though two stoves fit and are worth 90. Its rules take equal items for
+  one. An item of 0 kilos and no value fails the run, with an appeal of NaN.
+- **A 16-bit number modulo n isn't quite enough,** though README.md says that chances are in
+  proportion "with a generator of 16 bits or more". With appeals of 1 and 9,999, the first offer got
+  426 of 2,000,000 ants, where it should get about 200. It got 325 with 17 bits, and 210 with 20.
+  README.md also asks for equally likely numbers, which these aren't.
+
+### What I tried
+All of it was from callers in projects of their own.
+- **Old saves.** JSON and bytes from five earlier versions, back to 3d9bb05, under all four pairings.
+  All opened unchanged, took new settings and ran on. A seed gives the same save as at f647313.
+- **Other saves.** A colony with its generator, in a user's record, resumed exactly. These other
+  kinds of piece read back: `()`, empty records, records with defaults, arrays, u64s, Moments and
+  Frozen texts. Recursive pieces read back as JSON, or were refused on writing as too deep.
+- **Known answers,** with ten seeds and 200 rounds each. Sixty towns on a circle, and 20 queens, were
+  solved every time. A planted team of 20 among 100 was found 10 times with `:unpaired` and 9 with
+  `:in_order`. With `:together` it was found twice, and no more often in 1,000 rounds. Raising the
+  floor, as README.md advises, cured that: at 0.03, all ten found it in 1,000 rounds.
+- **Time, changing one thing at once.** Answers of 100,000 pieces, 5 million offers in a step, 100,000
+  rounds, 10,000 lessons, 400-byte pieces, Int pieces with up to 44 low bits of zero, and 500,000 ants
+  with polishing counts from 1 to the largest Int, with and without ties. None took over 5 s. Floors
+  of 1e-155 and below made rounds about seven times slower.
+- **Use in a larger program.** A colony inside a `cost` and inside a polisher, four searches as tasks
+  at once, and `Random.below` as the source. A user's `stet release` and `stet prove deps` pass.
+- **Odd input.** Five classic linear generators gave the right chances, as did an appeal of -0. The
+  demo's rules were right with one to three stops, and with 30 stops at one or four places.
