@@ -177,3 +177,15 @@ test "a floor above the ceiling is refused, whichever of them was named" {
   expect is_refused(floor: 0.6, ceiling: 0.5)
   expect not is_refused(floor: 1.0) and not is_refused(ceiling: 0.2)
 }
+
+test "a change that's refused doesn't lose the search" {
+  var colony = Colony<Item>.new(), is_caught = false
+  {
+    colony.run(packing, 10, _ => 0)
+    colony.change_settings(ceiling: 0.001)
+  } catch _ {
+    is_caught = true
+  }
+
+  expect is_caught and colony.rounds == 10
+}
