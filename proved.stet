@@ -120,32 +120,20 @@ pub fn suggestion_of_records(
   colony.suggest(rules, pieces, lessons)
 }
 
-// Whatever has been learned, a change is accepted if a new colony could have those settings.
-pub fn change_in_range(
-  edit colony: Colony<Int>,
-  ants: AntCount?,
-  rate: Rate?,
-  floor: Strength?,
-  ceiling: Strength?,
-) {
-  require (floor else colony.strengths.settings.floor)
-    <= (ceiling else colony.strengths.settings.ceiling)
-
+// Whatever has been learned and whatever numbers are asked for, a change never ends the program.
+pub fn change(edit colony: Colony<Int>, ants: Int?, rate: F64?, floor: F64?, ceiling: F64?) {
   claim never panics
 
   colony.change_settings(ants, rate, floor, ceiling)
 }
 
-pub fn change_records_in_range(
+pub fn change_records(
   edit colony: Colony<Record>,
-  ants: AntCount?,
-  rate: Rate?,
-  floor: Strength?,
-  ceiling: Strength?,
+  ants: Int?,
+  rate: F64?,
+  floor: F64?,
+  ceiling: F64?,
 ) {
-  require (floor else colony.strengths.settings.floor)
-    <= (ceiling else colony.strengths.settings.ceiling)
-
   claim never panics
 
   colony.change_settings(ants, rate, floor, ceiling)
