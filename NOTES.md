@@ -28,6 +28,7 @@
     I don't name, or a strength that's within the new limits.
 14. Every round and every lesson after a change follows the new settings.
 15. Changing settings to the values that they already have changes nothing.
+16. A change of settings never ends my program, and one that's refused changes nothing.
 
 ## Other rules
 - The best answer ever found isn't strengthened again unless it's also a round's best, or I suggest

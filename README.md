@@ -112,8 +112,24 @@ A large problem may want a lower floor, since many offers at the floor add up to
 
 - The colony keeps its best answer, its count of rounds, and every strength that's within the new limits.
 - A strength that's outside them moves at once to the nearer limit, and changing back doesn't restore it. So a floor above every strength, or a ceiling below, erases what was learned.
-- Settings that a new colony couldn't have panic here too. That includes a floor above the ceiling, so to move one past the other, name both in one call.
 - A change needs no rules and takes no random numbers. The new settings are saved with the colony, and a restarted colony has them.
+
+A change that's out of range fails with `BadSettings`, and changes nothing, not even the good settings that were named with it. You get the first of these that applies:
+
+| `BadSettings` | What's allowed |
+|-|-|
+| `:ants(value)` | 1 or more. |
+| `:rate(value)` | Above 0, and up to 1. |
+| `:floor(value)` | Finite, and above 0. |
+| `:ceiling(value)` | Finite, and above 0. |
+| `:floor_above_ceiling(floor, ceiling)` | A floor that's at most the ceiling. To move one past the other, name both in one call. |
+
+Add this to the end of the bag's `main`:
+
+```stet
+  colony.change_settings(ceiling: 0.001) catch problem { Console.print("{problem}") }
+```
+It prints `floor must be at most ceiling, but floor is 0.003 and ceiling is 0.001`.
 
 ## Suggesting
 Between rounds, `suggest(rules, pieces, lessons)` gives the colony an answer of your own. Your rules give its cost. It becomes the best if it's cheaper, or if there's none, and a tie keeps the old one. You get its `cost` and `is_new_best`.
@@ -237,9 +253,10 @@ It prints `Carried over: 84`.
 The hand-over itself is only tested: that your polisher gets the right answers, once each and in order, and that what it returns reaches the round.
 
 **Settings, restarts and saves**
-- A change of settings sets those that you name. It never alters the others, the pairing, the best answer or the count of rounds.
+- A change of settings that's accepted sets those that you name. It never alters the others, the pairing, the best answer or the count of rounds.
 - It moves only the strengths that are outside the new limits, each to the nearer one. So a weaker choice may draw level with a stronger, but never overtakes it.
-- A change never panics if the settings that result are in range. Changing settings to the values that they have changes nothing.
+- A change never panics, whatever numbers you give it. It's accepted just when the settings that result are in range, and one that's refused changes nothing.
+- Changing settings to the values that they have changes nothing.
 - How many ants a round runs, and how a round or a lesson moves the strengths, follow the settings that the colony has at the time. No round or suggestion alters those.
 - A restarted colony has the old one's settings and strengths, no best, and 0 rounds.
 - A colony that's saved as JSON or bytes reads back as it was.
@@ -257,7 +274,7 @@ The hand-over itself is only tested: that your polisher gets the right answers, 
 - **Chances.** An offer's chance is in proportion to its appeal and strengths, with a generator of 16 bits or more. Your random numbers are used unchanged, and any that's out of range is refused.
 - **Learning.** Strengths start halfway, faded choices are forgotten, and learning beats guessing.
 - **Ties.** If two ants tie in a round, the first wins. So does the first of two polished answers that tie.
-- **Refusals.** A change to settings that are out of range panics. A stale best's refusal names what disagrees. A round lists the polished answers that it dropped, and why.
+- **Refusals.** A refused change of settings gives the first that's wrong, its value and what's allowed. A stale best's refusal names what disagrees. A round lists the polished answers that it dropped, and why.
 - **Repeating a search.** A seed finds what it did before there was polishing. A polisher that never beats the ants leaves the very same save, and takes no random numbers. A resumed search goes on exactly as an unbroken one would, with numbers, texts, records, pairs, variants, optionals and lists as pieces.
 - **Time.** Checking the best answer is one ant's work. One long answer takes about as long as many short ones with as many offers, if the same few pieces are offered at each step. With `:together` and new pieces at each step, such as `(slot, job)`, it takes far longer (see REVIEWS.md).
 - **The examples above** print what's shown.
@@ -265,4 +282,4 @@ The hand-over itself is only tested: that your polisher gets the right answers, 
 ### Checked as it runs
 - Appeals, costs and random numbers are checked as they're used.
 - A saved colony's settings and strengths are checked to be in range as it's read. Its best answer isn't checked until a round is run or an answer is suggested.
-- Settings that are out of range panic, whether you make them or change to them. So do a count below 1 and a negative number of lessons.
+- Making `Settings` that are out of range panics, as for a new colony. So do a count below 1 and a negative number of lessons.

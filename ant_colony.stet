@@ -23,6 +23,7 @@ pub type BadAnswer = problem.BadAnswer
 pub type BadRandomNumber = lottery.BadRandomNumber
 
 pub type Settings = tuning.Settings
+pub type BadSettings = tuning.BadSettings
 pub type Pairing = tuning.Pairing
 pub type AntCount = tuning.AntCount
 pub type PolishCount = shortlist.PolishCount
@@ -78,21 +79,31 @@ pub fn Colony.restarted(self) -> Colony<Piece> {
 
 // Changes the settings that you name, as in `change_settings(floor: 0.0001)`. A strength that's
 // outside the new limits moves to the nearer one, and all else is kept. If the settings that result
-// are out of range it panics, as making them for a new colony would.
+// are out of range, it fails with the first that's wrong, and changes nothing.
 pub fn Colony.change_settings(
   edit self,
-  ants: AntCount? = none,
-  rate: Rate? = none,
-  floor: Strength? = none,
-  ceiling: Strength? = none,
-) {
+  ants: Int? = none,
+  rate: F64? = none,
+  floor: F64? = none,
+  ceiling: F64? = none,
+) fails BadSettings {
+  spec new_ants = ants else old @strengths.settings.ants
+  spec new_rate = rate else old @strengths.settings.rate
+  spec new_floor = floor else old @strengths.settings.floor
+  spec new_ceiling = ceiling else old @strengths.settings.ceiling
+
   claim identical(@best, old @best) and @rounds == old @rounds
+  claim if fails { identical(self, old self) }
+
+  // It's accepted just when a new colony could have the settings that result.
+  claim succeeds
+    == (new_ants >= 1 and 0.0 < new_rate <= 1.0 and 0.0 < new_floor <= new_ceiling < F64.infinity())
 
   // Just the settings that are named change.
-  claim @strengths.settings.ants == (ants else old @strengths.settings.ants)
-  claim @strengths.settings.rate == (rate else old @strengths.settings.rate)
-  claim @strengths.settings.floor == (floor else old @strengths.settings.floor)
-  claim @strengths.settings.ceiling == (ceiling else old @strengths.settings.ceiling)
+  claim if succeeds { @strengths.settings.ants == new_ants }
+  claim if succeeds { @strengths.settings.rate == new_rate }
+  claim if succeeds { @strengths.settings.floor == new_floor }
+  claim if succeeds { @strengths.settings.ceiling == new_ceiling }
   claim @strengths.settings.pairing == old @strengths.settings.pairing
 
   // A strength only moves as far as the new limits force it to.
@@ -113,13 +124,15 @@ pub fn Colony.change_settings(
   claim if @strengths.settings == old @strengths.settings { identical(self, old self) }
 
   current = @strengths.settings
-  @strengths.change_settings(Settings {
-    ..current,
-    ants: ants else current.ants,
-    rate: rate else current.rate,
-    floor: floor else current.floor,
-    ceiling: ceiling else current.ceiling,
-  })
+  @strengths.change_settings(
+    Settings.checked(
+      ants else current.ants,
+      rate else current.rate,
+      floor else current.floor,
+      ceiling else current.ceiling,
+      current.pairing,
+    )
+  )
 }
 
 // Offers the colony an answer of your own, which becomes `best` if it's cheaper. Either way, each

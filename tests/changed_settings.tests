@@ -1,10 +1,9 @@
 // Changing the settings of a colony that packs README.md's bag. With numbers that are all 0, every
 // ant packs the tent.
-import ant_colony { Answer, Colony, Settings }
+import ant_colony { Answer, BadSettings, Colony, Settings }
 import bytes
 import json
-import sim
-import tasks
+import random
 import ./bag { Item, Packing, expect_strength, food, new_colony, stove, tent }
 
 const packing = Packing {}
@@ -145,47 +144,73 @@ test "the same settings change nothing, even where a learned strength equals the
   expect json.encode(colony) == saved
 }
 
-// Whether this change panics.
-fn is_refused(
+// Returns why this change is refused, if it is, and expects a refusal to change nothing.
+fn refusal(
   ants: Int? = none,
   rate: F64? = none,
   floor: F64? = none,
   ceiling: F64? = none,
-) -> Bool {
-  sim.allow_panics(1)
-  tasks.isolated(() => {
-    var colony = after_one_round()
-    colony.change_settings(ants, rate, floor, ceiling)
-    false
-  }) catch tasks.StopReport { reason: :panic, .. } {
-    true
+) -> BadSettings? {
+  var colony = after_one_round()
+  colony.change_settings(ants, rate, floor, ceiling) catch problem {
+    expect json.encode(colony) == json.encode(after_one_round())
+    return problem
   }
+
+  none
 }
 
 test "a setting that's out of range is refused" {
-  expect is_refused(ants: 0) and is_refused(ants: -1)
-  for rate in [0.0, 1.5, F64.nan()] { expect is_refused(rate: rate) }
-  for limit in [0.0, -1.0, F64.infinity(), F64.nan()] {
-    expect is_refused(floor: limit) and is_refused(ceiling: limit)
+  for ants in [0, -1] { expect refusal(ants: ants) == :ants(ants) }
+  for rate in [0.0, 1.5] { expect refusal(rate: rate) == :rate(rate) }
+  for limit in [0.0, -1.0, F64.infinity()] {
+    expect refusal(floor: limit) == :floor(limit) and refusal(ceiling: limit) == :ceiling(limit)
   }
 
-  expect not is_refused(1, 1.0, 5e-324, F64.max_value())
+  expect refusal(rate: F64.nan()) is some(:rate(rate)) and rate.is_nan()
+  expect refusal(floor: F64.nan()) is some(:floor(floor)) and floor.is_nan()
+  expect refusal(ceiling: F64.nan()) is some(:ceiling(ceiling)) and ceiling.is_nan()
+  expect refusal(1, 1.0, 5e-324, F64.max_value()) is none
 }
 
 test "a floor above the ceiling is refused, whichever of them was named" {
-  expect is_refused(floor: 1.5) and is_refused(ceiling: 0.1)
-  expect is_refused(floor: 0.6, ceiling: 0.5)
-  expect not is_refused(floor: 1.0) and not is_refused(ceiling: 0.2)
+  expect refusal(floor: 1.5) == :floor_above_ceiling(1.5, 1.0)
+  expect refusal(ceiling: 0.1) == :floor_above_ceiling(0.2, 0.1)
+  expect refusal(floor: 0.6, ceiling: 0.5) == :floor_above_ceiling(0.6, 0.5)
+  expect refusal(floor: 1.0) is none and refusal(ceiling: 0.2) is none
+  expect refusal(floor: 2.0, ceiling: 3.0) is none
+}
+
+test "a refusal gives the first setting that's wrong, and the good ones aren't taken" {
+  expect refusal(ants: 0, floor: 0.0) == :ants(0)
+  expect refusal(0, 1.5, 0.0, -1.0) == :ants(0)
+  expect refusal(ants: 50, rate: 1.5) == :rate(1.5)
+  expect refusal(50, 1.5, 0.0, -1.0) == :rate(1.5)
+  expect refusal(50, 1.5, 0.6, 0.5) == :rate(1.5)
+  expect refusal(50, 0.1, 0.0, -1.0) == :floor(0.0)
+  expect refusal(50, 0.1, 0.6, -1.0) == :ceiling(-1.0)
+  expect refusal(50, 0.1, 0.6, 0.5) == :floor_above_ceiling(0.6, 0.5)
+}
+
+test "a refusal gives the setting, its value and what's allowed" {
+  expect "{BadSettings.ants(0)}" == "ants must be 1 or more, but is 0"
+  expect "{BadSettings.rate(1.5)}" == "rate must be above 0 and at most 1, but is 1.5"
+  expect "{BadSettings.floor(-1.0)}" == "floor must be finite and above 0, but is -1"
+  expect "{BadSettings.ceiling(0.0)}" == "ceiling must be finite and above 0, but is 0"
+  expect "{BadSettings.floor_above_ceiling(0.003, 0.001)}"
+    == "floor must be at most ceiling, but floor is 0.003 and ceiling is 0.001"
 }
 
 test "a change that's refused doesn't lose the search" {
-  var colony = Colony<Item>.new(), is_caught = false
-  {
-    colony.run(packing, 10, _ => 0)
-    colony.change_settings(ceiling: 0.001)
-  } catch _ {
-    is_caught = true
-  }
+  var rng = random.new(1), colony = Colony<Item>.new()
+  colony.run(packing, 10, n => rng.below(n))
 
-  expect is_caught and colony.rounds == 10
+  var same_rng = copy rng, unasked = copy colony
+  problem = BadSettings.floor_above_ceiling(0.003, 0.001)
+  expect colony.change_settings(ceiling: 0.001) fails BadSettings(problem)
+  expect json.encode(colony) == json.encode(unasked)
+
+  colony.run(packing, 10, n => rng.below(n))
+  unasked.run(packing, 10, n => same_rng.below(n))
+  expect json.encode(colony) == json.encode(unasked)
 }
