@@ -1,11 +1,7 @@
 # Notes
 
 ## Open questions
-- What should a change of settings do with a strength that's outside the new floor or ceiling? The
-  ticket says that the colony keeps what it has learned, and that such settings are accepted, but
-  SPEC.md says that strengths stay between the limits. For now rule 2 wins: just those strengths
-  move, at once, to the nearer limit. So a ceiling below all of them, or a floor above, leaves them
-  all equal, and changing it back doesn't undo that.
+None.
 
 ## Rules that must always hold
 1. An answer only has pieces that I offered, each at the step where it was chosen.
@@ -29,6 +25,8 @@
 14. Every round and every lesson after a change follows the new settings.
 15. Changing settings to the values that they already have changes nothing.
 16. A change of settings never ends my program, and one that's refused changes nothing.
+17. A change of limits moves just the strengths that are outside them, each to the nearer one, and
+    changing back doesn't undo that.
 
 ## Other rules
 - The best answer ever found isn't strengthened again unless it's also a round's best, or I suggest
