@@ -27,6 +27,7 @@ None.
 16. A change of settings never ends my program, and one that's refused changes nothing.
 17. A change of limits moves just the strengths that are outside them, each to the nearer one, and
     changing back doesn't undo that.
+18. A JSON save never opens with a setting or a count of rounds that it doesn't hold.
 
 ## Other rules
 - The best answer ever found isn't strengthened again unless it's also a round's best, or I suggest
@@ -61,4 +62,3 @@ None.
 - A change of limits doesn't put strengths halfway between the new ones, even before the first round.
 - A choice that new limits leave level with the baseline stays in `strengths.learned` until a round
   or a lesson fades it.
-- A setting, `best` or `rounds` that has been taken out of a colony's JSON is read as its default.

@@ -78,7 +78,7 @@ An offer's chance is in proportion to its appeal, times its piece's strength, ti
 | `strengths.get(choice)` | The strength of `:piece(a)`, `:pairing(a, b)` or `:first(a)`. |
 | `strengths.learned` | A Map of the choices that stand out. All others have `strengths.baseline`. |
 
-To resume, call `run` again. If your pieces can be written as JSON or bytes, so can a colony, as in `json.encode(colony)`. Save your generator too, if the resumed search has to match one that never stopped.
+To resume, call `run` again.
 
 A round fails with `BadRules` if an appeal is negative or NaN or a cost isn't finite, and with `BadRandomNumber` if a random number is out of range. It also fails with `BadRules` if your rules disagree with the best answer (see below).
 
@@ -94,6 +94,15 @@ Time goes with the number of offers, and with the number of strengths that have 
 `:together` learns a strength for every two different pieces in an answer, so it costs far more. Picking 500 pieces of 1,000 came to 900,000 strengths, and 1.3 s a round.
 
 A choice is forgotten once it has faded to the floor, so a long search doesn't keep growing. That takes up to 56 rounds with the defaults, and longer with a lower rate or floor.
+
+## Saving
+If your pieces can be written as JSON or bytes, so can a colony, as in `json.encode(colony)`. Save your generator too, if the resumed search has to match one that never stopped.
+
+Read JSON with `decode_strict`, as in `json.decode_strict<Colony<Int>>(saved)`, which refuses a name that a colony doesn't have. A plain `json.decode` skips such a name, so it would take a misspelled `"best"` for no best at all. However it's read, a save that lacks any of its five settings, or its count of rounds, is refused.
+
+In either format, damage that leaves a valid colony isn't noticed, such as a changed digit, a flipped bit, or a best answer that's gone altogether. Keep a checksum beside the save if that matters.
+
+If you ran `stet accept` on a type that holds a colony while those six fields still had defaults, `stet check` reports `old-bytes`. Every whole save still opens, so run the `stet accept` that it gives, with `:lost`.
 
 ## Changing settings
 Between rounds, `change_settings` changes any of `ants`, `rate`, `floor` and `ceiling`, up or down. Those that you don't name stay as they are, and the pairing can't be changed. Add this to the end of the bag's `main`:
@@ -259,7 +268,7 @@ The hand-over itself is only tested: that your polisher gets the right answers, 
 - Changing settings to the values that they have changes nothing.
 - How many ants a round runs, and how a round or a lesson moves the strengths, follow the settings that the colony has at the time. No round or suggestion alters those.
 - A restarted colony has the old one's settings and strengths, no best, and 0 rounds.
-- A colony that's saved as JSON or bytes reads back as it was.
+- A colony that's saved as JSON or bytes reads back as it was, by `json.decode_strict` too.
 
 **Calls of your rules**
 - Your rules are only asked to add a piece that they've just offered. This is proved for a suggestion, and for rounds that follow one. For other rounds, such as a new colony's first, it's only tested.
@@ -275,11 +284,12 @@ The hand-over itself is only tested: that your polisher gets the right answers, 
 - **Learning.** Strengths start halfway, faded choices are forgotten, and learning beats guessing.
 - **Ties.** If two ants tie in a round, the first wins. So does the first of two polished answers that tie.
 - **Refusals.** A refused change of settings gives the first that's wrong, its value and what's allowed. A stale best's refusal names what disagrees. A round lists the polished answers that it dropped, and why.
+- **Damaged saves.** JSON that has lost any member but `best` is refused, and `json.decode_strict` refuses any misspelled name.
 - **Repeating a search.** A seed finds what it did before there was polishing. A polisher that never beats the ants leaves the very same save, and takes no random numbers. A resumed search goes on exactly as an unbroken one would, with numbers, texts, records, pairs, variants, optionals and lists as pieces.
 - **Time.** Checking the best answer is one ant's work. One long answer takes about as long as many short ones with as many offers, if the same few pieces are offered at each step. With `:together` and new pieces at each step, such as `(slot, job)`, it takes far longer (see REVIEWS.md).
 - **The examples above** print what's shown.
 
 ### Checked as it runs
 - Appeals, costs and random numbers are checked as they're used.
-- A saved colony's settings and strengths are checked to be in range as it's read. Its best answer isn't checked until a round is run or an answer is suggested.
+- A saved colony's settings and strengths are checked to be there, and in range, as it's read. Its best answer isn't checked until a round is run or an answer is suggested.
 - Making `Settings` that are out of range panics, as for a new colony. So do a count below 1 and a negative number of lessons.

@@ -23,6 +23,7 @@ pub type BadAnswer = problem.BadAnswer
 pub type BadRandomNumber = lottery.BadRandomNumber
 
 pub type Settings = tuning.Settings
+pub type WholeSettings = tuning.WholeSettings
 pub type BadSettings = tuning.BadSettings
 pub type Pairing = tuning.Pairing
 pub type AntCount = tuning.AntCount
@@ -40,7 +41,9 @@ pub type Colony<Piece: Key + Copy + Owned> {
   // The cheapest answer so far, or none if there hasn't been one. Of several that tie, it's the
   // first.
   pub readonly best: Answer<Piece>? = none,
-  pub readonly rounds: Size = 0,
+
+  // It has no default, so that a save that has lost it is refused.
+  pub readonly rounds: Size,
 }
 
 // A colony can be saved in either format if its pieces can. Reading one tests its strengths.
@@ -66,7 +69,7 @@ pub fn Colony.new(settings: Settings = Settings {}) -> Colony<Piece> {
   claim result.best is none and result.rounds == 0 and result.strengths.learned.is_empty()
   claim identical(result.strengths.settings, settings)
 
-  Colony { strengths: Strengths.new(settings) }
+  Colony { strengths: Strengths.new(settings), rounds: 0 }
 }
 
 // Returns a new colony with this one's settings and strengths, but no best answer and no rounds.
@@ -74,7 +77,7 @@ pub fn Colony.new(settings: Settings = Settings {}) -> Colony<Piece> {
 pub fn Colony.restarted(self) -> Colony<Piece> {
   claim result.best is none and result.rounds == 0 and identical(result.strengths, @strengths)
 
-  Colony { strengths: @strengths }
+  Colony { strengths: @strengths, rounds: 0 }
 }
 
 // Changes the settings that you name, as in `change_settings(floor: 0.0001)`. A strength that's

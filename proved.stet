@@ -251,5 +251,6 @@ pub fn polished_search_with_small_source(
 // A colony reads back just as it was saved, in either format.
 pub proof fn reads_back(colony: Colony<Int>) {
   claim json.is_copy(json.try_decode<Colony<Int>>(json.encode(colony)), colony)
+  claim json.is_copy(json.decode_strict<Colony<Int>>(json.encode(colony)) catch _ { none }, colony)
   claim bytes.is_copy(bytes.try_decode<Colony<Int>>(bytes.encode(colony)), colony)
 }

@@ -31,6 +31,32 @@ pub data Settings {
   pairing: Pairing = :in_order,
 } where floor <= ceiling
 
+// Settings as a colony holds them. Any will do, but a reader doesn't fill these in from the
+// defaults, so a save that has lost one is refused.
+pub type WholeSettings = Settings where true
+
+pub data SavedSettings {
+  ants: AntCount,
+  rate: Rate,
+  floor: Strength,
+  ceiling: Strength,
+  pairing: Pairing,
+} where floor <= ceiling
+
+// This is on the settings alone, since a stand-in that holds a Map can't be proved to read back.
+pub WholeSettings is StandIn {
+  is_lossless = true
+
+  fn stand_in(self) -> SavedSettings {
+    SavedSettings { ants: @ants, rate: @rate, floor: @floor, ceiling: @ceiling, pairing: @pairing }
+  }
+
+  fn from_stand_in(take saved: SavedSettings) -> WholeSettings? {
+    SavedSettings { ants, rate, floor, ceiling, pairing } = saved
+    Settings { ants, rate, floor, ceiling, pairing }
+  }
+}
+
 // Why a change of settings was refused. Each case holds the value that's out of range.
 pub type BadSettings =
   | ants(Int)

@@ -1,7 +1,7 @@
 // What a colony has learned: a strength for each choice that an answer can make.
 import bytes { Bytes }
 import json { Json }
-import ./settings { Pairing, Settings }
+import ./settings { Pairing, Settings, WholeSettings }
 
 pub type Choice<Piece> =
   // The piece is somewhere in the answer.
@@ -15,7 +15,7 @@ pub type Choice<Piece> =
 // The choices aren't known in advance, and there can be far too many to list. But all those that
 // were never reinforced have faded alike, so they share one strength.
 pub type Strengths<Piece: Key + Copy + Owned> {
-  pub readonly settings: Settings,
+  pub readonly settings: WholeSettings,
 
   // The strength of every choice that isn't in `learned`.
   pub readonly baseline: F64,

@@ -80,7 +80,9 @@ fn main() {
 
   // This text could go in a file. Save `rng` too, if a later run has to repeat this one exactly.
   saved = json.encode(colony)
-  var resumed = json.decode<Colony<Int>>(saved)
+
+  // A plain `decode` would skip a misspelled name, and could lose the best trip.
+  var resumed = json.decode_strict<Colony<Int>>(saved)
   Console.print("Saved and resumed after {resumed.rounds} rounds")
   search(edit resumed, deliveries, edit rng, 55)
 

@@ -11,7 +11,7 @@ const whole = `{"strengths":{`
 
 // This is how README.md reads a save.
 fn open<Piece: Key + Copy + Owned + Json>(saved: Str) -> Colony<Piece> {
-  json.decode<Colony<Piece>>(saved)
+  json.decode_strict<Colony<Piece>>(saved)
 }
 
 test "a whole save opens" {
