@@ -83,6 +83,16 @@ test "pieces that go together are weighed by their mean pairing with all that we
   expect ant.weigh([Offer { piece: 1 }, Offer { piece: 1 }], strengths) == [0.75 * 0.5, 0.75 * 0.5]
 }
 
+test "a piece that holds its slot is weighed by its pairings with the earlier slots" {
+  settings = Settings { rate: 0.5, floor: 0.2, ceiling: 1.0, pairing: :together }
+  var strengths = Strengths<(Int, Int)>.new(settings)
+  strengths.learn_from([(0, 0), (1, 1), (2, 2), (3, 3)])
+
+  var ant = Ant<(Int, Int)> { chosen: [(0, 0), (1, 3)] }
+  weights = ant.weigh([Offer { piece: (2, 1) }, Offer { piece: (2, 2) }], strengths)
+  expect (weights[0] / (weights[0] + weights[1]) - 9.0 / 53.0).abs() < 1e-12
+}
+
 // This runs out of time if each step goes over all the pieces that have been chosen.
 test "a long answer is weighed in good time once all have faded to a very low floor" {
   var strengths = Strengths<Int>.new(Settings { rate: 1.0, floor: 1e-200, pairing: :together })
