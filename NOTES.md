@@ -1,7 +1,11 @@
 # Notes
 
 ## Open questions
-None.
+- Is this exception to rule 19 acceptable? With `:together`, an offer's chance rests on its pairing
+  with every piece so far. If a long answer keeps repeating k different pieces, and just a few of
+  them are on offer at a time, each step takes k additions, and I know of no way round that which
+  keeps the chances. With 200 pieces, two on offer and 10,000 steps, a round takes 0.15 s, against
+  0.02 s before anything is learned. For now the chances win.
 
 ## Rules that must always hold
 1. An answer only has pieces that I offered, each at the step where it was chosen.
@@ -28,6 +32,7 @@ None.
 17. A change of limits moves just the strengths that are outside them, each to the nearer one, and
     changing back doesn't undo that.
 18. A JSON save never opens with a setting or a count of rounds that it doesn't hold.
+19. Under every pairing, a round's time goes with its offers and the learned strengths.
 
 ## Other rules
 - The best answer ever found isn't strengthened again unless it's also a round's best, or I suggest

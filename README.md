@@ -91,7 +91,7 @@ A round fails with `BadRules` if an appeal is negative or NaN or a cost isn't fi
 
 Time goes with the number of offers, and with the number of strengths that have been learned. With every unvisited town on offer, a round of 20 ants took 3 ms for 100 towns, and 225 ms for 1,000. On a large problem, offer just the most promising pieces.
 
-`:together` learns a strength for every two different pieces in an answer, so it costs far more. Picking 500 pieces of 1,000 came to 900,000 strengths, and 1.3 s a round.
+`:together` learns a strength for every two different pieces in an answer, so it costs far more. Picking 500 pieces of 1,000 came to 740,000 strengths in six rounds, and 0.5 s a round. Giving 1,000 jobs to 1,000 slots took 0.3 s for the first round and 0.9 s for the second, with pieces of `(slot, job)`, and adds up to a million strengths a round. Choosing a piece can take as long as adding up its learned pairings. That can outweigh the offers in a long answer that keeps repeating hundreds of different pieces, with few on offer at a time.
 
 A choice is forgotten once it has faded to the floor, so a long search doesn't keep growing. That takes up to 56 rounds with the defaults, and longer with a lower rate or floor.
 
@@ -286,7 +286,7 @@ The hand-over itself is only tested: that your polisher gets the right answers, 
 - **Refusals.** A refused change of settings gives the first that's wrong, its value and what's allowed. A stale best's refusal names what disagrees. A round lists the polished answers that it dropped, and why.
 - **Damaged saves.** JSON that has lost any member but `best` is refused, and `json.decode_strict` refuses any misspelled name.
 - **Repeating a search.** A seed finds what it did before there was polishing. A polisher that never beats the ants leaves the very same save, and takes no random numbers. A resumed search goes on exactly as an unbroken one would, with numbers, texts, records, pairs, variants, optionals and lists as pieces.
-- **Time.** Checking the best answer is one ant's work. One long answer takes about as long as many short ones with as many offers, if the same few pieces are offered at each step. With `:together` and new pieces at each step, such as `(slot, job)`, it takes far longer (see REVIEWS.md).
+- **Time.** Checking the best answer is one ant's work. One long answer takes about as long as many short ones with as many offers. Under every pairing, a round takes about as long as its offers and one lesson do, whether pieces are new at each step, come back now and then, or are always on offer.
 - **The examples above** print what's shown.
 
 ### Checked as it runs

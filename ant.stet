@@ -4,23 +4,16 @@ import ./rules {
   Answer, BadRules, Offer, Rules, is_dead_end, is_valid_answer, partial_after, were_offered,
 }
 import ./strengths { Strengths, choice_after }
+import ./tallies { Partners, Tallies }
 
-type Ant<Piece: Key + Copy + Owned> {
-  chosen: List<Piece> = [],
+type Ant<Piece: Key + Copy + Owned> { chosen: List<Piece> = [], tallies: Tallies = Tallies.new() }
 
-  // For pairings that are `together`. With a running total, a piece that's offered at every step
-  // looks up each of its pairings once, and not once per step.
-  tallies: Map<Piece, Tally> = Map(),
-}
-
-// The total strength of a piece's pairings with the first `count` chosen pieces. Under extreme
-// limits, `total` can overflow and `scaled_total` can underflow, but never both.
-type Tally { count: Size = 0, total: F64 = 0.0, scaled_total: F64 = 0.0 }
-
-// Builds an answer, or returns none if it reaches a dead end.
+// Builds an answer, or returns none if it reaches a dead end. `partners` has to be made from
+// `strengths`.
 pub fn build<Piece: Key + Copy + Owned, R: Rules<Piece>, E>(
   rules: R,
   strengths: Strengths<Piece>,
+  partners: Partners<Piece>,
   random_below: fn(Int) -> Int fails E,
 ) -> Answer<Piece>? fails BadRules | BadRandomNumber | R.Failure | E {
   claim if succeeds and result is some(answer) { is_valid_answer(rules, answer) }
@@ -44,7 +37,7 @@ pub fn build<Piece: Key + Copy + Owned, R: Rules<Piece>, E>(
 
     offers = rules.offers(partial)
     if offers.is_empty() { break }
-    piece = ant.choose(offers, strengths, random_below)
+    piece = ant.choose(offers, strengths, partners, random_below)
     rules.add(edit partial, piece)
     ant.chosen.push(piece)
   }
@@ -59,17 +52,22 @@ fn Ant.choose<Piece: Key + Copy + Owned, E>(
   edit self,
   offers: [Offer<Piece>],
   strengths: Strengths<Piece>,
+  partners: Partners<Piece>,
   random_below: fn(Int) -> Int fails E,
 ) -> Piece fails BadRules | BadRandomNumber | E {
   require offers.size > 0
 
-  offers[lottery.draw(@weigh(offers, strengths), random_below)].piece
+  offers[lottery.draw(@weigh(offers, strengths, partners), random_below)].piece
 }
 
 // An offer's weight is its appeal, times its piece's strength, times the strength of its pairing
 // with what has been chosen. Each is scaled to at most 1, so that the product can't overflow.
-fn Ant.weigh(edit self, offers: [Offer<Piece>], strengths: Strengths<Piece>) -> List<F64>
-    fails BadRules {
+fn Ant.weigh(
+  edit self,
+  offers: [Offer<Piece>],
+  strengths: Strengths<Piece>,
+  partners: Partners<Piece>,
+) -> List<F64> fails BadRules {
   claim fails == offers.any(offer => not (offer.appeal >= 0.0))
   claim if succeeds { result.size == offers.size }
 
@@ -83,7 +81,7 @@ fn Ant.weigh(edit self, offers: [Offer<Piece>], strengths: Strengths<Piece>) -> 
     alone = strengths.scaled(:piece(offer.piece))
     paired = match strengths.settings.pairing {
       :in_order | :either_way => strengths.scaled(choice_after(@chosen, offer.piece))
-      :together => @tally(offer.piece, strengths).scaled_mean()
+      :together => @tallies.tally(offer.piece, @chosen, strengths, partners).scaled_mean(strengths)
       :unpaired => 1.0
     }
 
@@ -94,7 +92,7 @@ fn Ant.weigh(edit self, offers: [Offer<Piece>], strengths: Strengths<Piece>) -> 
 
   // Under a very low floor, the products can all underflow and lose their proportions. Logarithms
   // are slower, but keep them.
-  logs = offers.map(offer => @log_weight(offer, top_appeal, strengths))
+  logs = offers.map(offer => @log_weight(offer, top_appeal, strengths, partners))
   top_log = logs.max_by(log => log) else return []
   logs.map(log => (log - top_log).exp())
 }
@@ -108,40 +106,18 @@ fn Ant.log_weight(
   offer: Offer<Piece>,
   top_appeal: F64,
   strengths: Strengths<Piece>,
+  partners: Partners<Piece>,
 ) -> F64 {
   appeal = if offer.appeal == top_appeal { 0.0 } else { offer.appeal.ln() - top_appeal.ln() }
   alone = strengths.get(:piece(offer.piece)).ln()
   paired = match strengths.settings.pairing {
     :in_order | :either_way => strengths.get(choice_after(@chosen, offer.piece)).ln()
-    :together => @tally(offer.piece, strengths).log_scaled_mean(strengths.settings.ceiling)
+    :together =>
+      @tallies.tally(offer.piece, @chosen, strengths, partners).log_scaled_mean(strengths)
     :unpaired => 0.0
   }
 
   appeal + alone + paired
-}
-
-// Brings a piece's tally up to date with all those that have been chosen, and returns it.
-fn Ant.tally(edit self, piece: Piece, strengths: Strengths<Piece>) -> Tally {
-  edit tally = @tallies.get_or_insert(piece, Tally {})
-  for partner in @chosen[tally.count..] {
-    strength = strengths.get(:pairing(partner, piece))
-    tally.total += strength
-    tally.scaled_total += strength / strengths.settings.ceiling
-  }
-
-  tally.count = @chosen.size
-  tally
-}
-
-// The mean strength as a share of the ceiling, or 1 if there's nothing to pair with yet.
-fn Tally.scaled_mean(self) -> F64 {
-  if @count == 0 { 1.0 } else { @scaled_total / F64(@count) }
-}
-
-// The logarithm of that share, even if the share itself is too small for a float.
-fn Tally.log_scaled_mean(self, ceiling: F64) -> F64 {
-  if @count == 0 or not @total.is_finite() { return @scaled_mean().ln() }
-  @total.ln() - F64(@count).ln() - ceiling.ln()
 }
 
 // The pieces that `choose` has returned so far, in order.
@@ -155,6 +131,7 @@ pub fn can_choose<Piece: Key + Copy + Owned>(
   ant: Ant<Piece>,
   offers: [Offer<Piece>],
   strengths: Strengths<Piece>,
+  partners: Partners<Piece>,
   wanted: Int,
 ) -> Bool fails BadRules | BadRandomNumber {
   require 0 <= wanted < offers.size
@@ -163,7 +140,7 @@ pub fn can_choose<Piece: Key + Copy + Owned>(
   claim succeeds and result
 
   var scout = copy ant, chooser = copy ant
-  var script = lottery.Script.to_win(scout.weigh(offers, strengths), wanted)
-  piece = chooser.choose(offers, strengths, limit => script.next_below(limit))
+  var script = lottery.Script.to_win(scout.weigh(offers, strengths, partners), wanted)
+  piece = chooser.choose(offers, strengths, partners, limit => script.next_below(limit))
   piece == offers[wanted].piece
 }

@@ -13,6 +13,7 @@ import ./rules as problem
 import ./settings as tuning
 import ./shortlist { Shortlist }
 import ./strengths as learning
+import ./tallies
 
 pub trait Rules<Piece> = problem.Rules<Piece>
 pub type Offer<Piece> = problem.Offer<Piece>
@@ -482,9 +483,10 @@ fn Colony.send_ants<Piece: Key + Copy + Owned, R: Rules<Piece>, E>(
 ) -> Round<Piece> fails BadRules | BadRandomNumber | R.Failure | E {
   if @best is some(best) { problem.check_best(rules, best) }
 
+  partners = tallies.partners_in(@strengths)
   var round = Round<Piece> {}
   for _ in 0..@strengths.settings.ants {
-    match ant.build(rules, @strengths, random_below) {
+    match ant.build(rules, @strengths, partners, random_below) {
       some(answer) => {
         on_answer(answer)
         if beats(answer, round.best) { round.best = answer }
