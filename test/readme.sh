@@ -41,3 +41,47 @@ block 1 | with_item 'name: "leaflet", kilos: 0, value: 0' > src/main.stet
 expect_prints "food and leaflet and stove: 85"
 block 1 | with_item 'name: "map", kilos: 0, value: 7' > src/main.stet
 expect_prints "food and map and stove: 92"
+
+# The first example becomes a function of its items and its limit, to be tried on many others.
+block 1 | sed -e 's/^fn main() {$/fn pack(items: List<Item>, max_kilos: Int) {/' \
+  -e '/^    items: \[$/,/^    \],$/d' -e 's/^    max_kilos: 10,$/    items, max_kilos,/' > src/bag.stet
+cat > src/bag.tests <<'END'
+import system { FakeStdout }
+
+// Returns the names and the value that the example prints.
+fn packed(items: List<Item>, max_kilos: Int) -> (Text, F64) {
+  var stdout = FakeStdout.new()
+  with Console = edit stdout { pack(items, max_kilos) }
+  printed = stdout.out.utf8_lossy()
+  (names, value) = printed.cut(':')
+  expect not printed.contains(" -")
+  (names, value?.trim().to_float() else panic("no value was printed"))
+}
+
+// Returns the same for every bag that can be packed.
+fn every_bag(items: [Item], max_kilos: Int) -> List<(Text, F64)> {
+  var bags: List<List<Item>> = [[]]
+  for item in items {
+    bags += bags.map(bag => bag + [item]).filter(bag => bag.sum(it => i128(it.kilos)) <= max_kilos)
+  }
+
+  bags.map(bag => (bag.map(it => it.name).sorted().join(" and "), bag.sum(it => F64(it.value))))
+}
+
+test "the example packs the best bag, from any few items" {
+  set_time_limit(120s)
+  unit = each(1, Int.max_value() / 3)
+  var items = List<Item>()
+  for _ in 0..each(0..=3) {
+    (kilos, value) = (each(0, 1, 2), each(0, 2, 3))
+    items.push(Item { name: "{kilos} for {value}", kilos: kilos * unit, value: value * unit })
+  }
+
+  max_kilos = each(0, 3) * unit
+  bag = packed(items, max_kilos)
+  bags = every_bag(items, max_kilos)
+  expect bags.any(other => other.0 == bag.0 and other.1 == bag.1)
+  expect bags.all(other => other.1 <= bag.1)
+}
+END
+stet test src/bag.tests
