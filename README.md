@@ -13,20 +13,34 @@ import me/ant_colony { BadAnswer, BadRules, Colony, Offer, Rules, Settings }
 data Item { name: Text, kilos: Int, value: Int }
 data Packing { items: List<Item>, max_kilos: Int, fee: Int = 0 }
 
-// A piece is an Item, and a partial answer is the list of those that are packed.
-Packing is Rules<Item> {
-  fn start(self) -> List<Item> { [] }
+// A piece is an item's position in the list, so that items that are alike can each be packed.
+// A partial answer is the list of those that are packed.
+Packing is Rules<Int> {
+  fn start(self) -> List<Int> { [] }
 
-  fn offers(self, bag: List<Item>) -> List<Offer<Item>> {
-    room = @max_kilos - bag.sum(item => item.kilos)
-    allowed = @items.filter(item => item.kilos <= room and not bag.has(item))
-    allowed.map(item => Offer { piece: item, appeal: F64(item.value) / F64(item.kilos) })
+  fn offers(self, bag: List<Int>) -> List<Offer<Int>> {
+    room = @max_kilos - bag.sum(at => @items[at].kilos)
+    var offers = List<Offer<Int>>()
+    for at, item in @items {
+      if item.kilos > room or bag.has(at) { continue }
+
+      // The appeal is the value for each kilo. The `max` keeps it from being 0 / 0.
+      offers.push(Offer { piece: at, appeal: F64(item.value) / F64(max(item.kilos, 1)) })
+    }
+
+    offers
   }
 
-  fn add(self, edit bag: List<Item>, item: Item) { bag.push(item) }
+  fn add(self, edit bag: List<Int>, at: Int) { bag.push(at) }
 
   // Lower is better, so a value counts as a negative cost.
-  fn cost(self, bag: List<Item>) -> F64? { F64(@fee - bag.sum(item => item.value)) }
+  fn cost(self, bag: List<Int>) -> F64? { -@worth(bag) }
+}
+
+fn Packing.worth(self, bag: [Int]) -> F64 { bag.sum(at => F64(@items[at].value)) - F64(@fee) }
+
+fn Packing.describe(self, bag: [Int]) -> Text {
+  "{bag.map(at => @items[at].name).sorted().join(" and ")}: {@worth(bag)}"
 }
 
 fn main() {
@@ -39,14 +53,12 @@ fn main() {
     max_kilos: 10,
   }
 
-  var rng = random.new(1), colony = Colony<Item>.new(Settings { pairing: :unpaired })
+  var rng = random.new(1), colony = Colony<Int>.new(Settings { pairing: :unpaired })
   colony.run(packing, 50, n => rng.below(n))
-  if colony.best is some(best) {
-    Console.print("{best.pieces.map(item => item.name).sorted().join(" and ")}: {-best.cost}")
-  }
+  if colony.best is some(best) { Console.print(packing.describe(best.pieces)) }
 }
 ```
-It prints `food and stove: 85`. demo/main.stet plans a round trip, shows its progress, saves and resumes the search, and prints what was learned.
+It prints `food and stove: 85`. Your own items can have any weights and values from 0 up, and each one that's listed is packed once at most. demo/main.stet plans a round trip, shows its progress, saves and resumes the search, and prints what was learned.
 
 ## Your rules
 | Member | What it does |
@@ -56,7 +68,7 @@ It prints `food and stove: 85`. demo/main.stet plans a round trip, shows its pro
 | `add(edit partial, piece)` | Adds the piece that was chosen. |
 | `cost(partial)` | Returns the finished answer's cost, or none if it's a dead end. It has to be repeatable, and give exactly the same number each time for the same answer. It may fail with an error of your own. |
 
-A piece can be anything that can be a Map's key. To learn where a piece belongs, put the place in it, as in `(slot, job)`. To let an answer stop early, offer a piece that means "stop".
+A piece can be anything that can be a Map's key. Equal pieces count as the same one, and share their strengths. To learn where a piece belongs, put the place in it, as in `(slot, job)`. To let an answer stop early, offer a piece that means "stop".
 
 An answer's length has no limit. So rules that can go round in circles must count their steps in the partial answer, and call too many a dead end: offer nothing more, and give no cost. Otherwise a round may never end.
 
@@ -161,17 +173,17 @@ A polisher is your own way to improve an answer, such as uncrossing a trip's roa
 ```stet
   // Start again with one ant, which packs the tent with this seed.
   rng = random.new(2)
-  colony = Colony<Item>.new(Settings { ants: 1, pairing: :unpaired })
+  colony = Colony<Int>.new(Settings { ants: 1, pairing: :unpaired })
 
   // The count is 3, and the polisher tries packing whatever was left behind.
   round = colony.run_polished_round(packing, n => rng.below(n), 3, answer => {
-    packing.items.filter(item => not answer.pieces.has(item))
+    List.filled_by(packing.items.size, at => at).filter(at => not answer.pieces.has(at))
   })
 
   if round.best is some(best) { Console.print("{-best.cost}, polished: {round.is_polished}") }
 
   // This one adds a tent, which never fits.
-  tent = packing.items[0]
+  tent = 0
   dropped = colony.run_polished(packing, 4, n => rng.below(n), 3, answer => answer.pieces + [tent])
   Console.print("{dropped} dropped")
 ```
@@ -207,7 +219,7 @@ To go on after a refusal, use `restarted()`, which keeps what was learned. Add t
     colony.run(smaller, 500, n => rng.below(n))
   }
 
-  if colony.best is some(best) { Console.print("{best.pieces[0].name}: {-best.cost}") }
+  if colony.best is some(best) { Console.print(smaller.describe(best.pieces)) }
 ```
 It prints `The old best won't do: its piece at step 2 isn't offered`, and then `tent: 60`.
 
@@ -287,7 +299,7 @@ The hand-over itself is only tested: that your polisher gets the right answers, 
 - **Damaged saves.** JSON that has lost any member but `best` is refused, and `json.decode_strict` refuses any misspelled name.
 - **Repeating a search.** A seed finds what it did before there was polishing. A polisher that never beats the ants leaves the very same save, and takes no random numbers. A resumed search goes on exactly as an unbroken one would, with numbers, texts, records, pairs, variants, optionals and lists as pieces.
 - **Time.** Checking the best answer is one ant's work. One long answer takes about as long as many short ones with as many offers. Under every pairing, a round takes about as long as its offers and one lesson do, whether pieces are new at each step, come back now and then, or are always on offer.
-- **The examples above** print what's shown.
+- **The examples above** print what's shown, and the first finds the best bag among a few items, with repeats, zeros and huge numbers.
 
 ### Checked as it runs
 - Appeals, costs and random numbers are checked as they're used.

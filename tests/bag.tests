@@ -1,4 +1,4 @@
-// README.md's bag, for other tests to use.
+// README.md's bag, for other tests to use. Its three items all differ, so here they're the pieces.
 import ant_colony { Choice, Colony, Offer, Pairing, Rules, Settings }
 import bytes { Bytes }
 import json { Json }
