@@ -83,5 +83,38 @@ test "the example packs the best bag, from any few items" {
   expect bags.any(other => other.0 == bag.0 and other.1 == bag.1)
   expect bags.all(other => other.1 <= bag.1)
 }
+
+const tent = Item { name: "tent", kilos: 6, value: 60 }
+const stove = Item { name: "stove", kilos: 5, value: 45 }
+const food = Item { name: "food", kilos: 5, value: 40 }
+const canoe = Item { name: "canoe", kilos: 10, value: 200 }
+const original = Packing { items: [tent, stove, food], max_kilos: 10 }
+
+// Of 100 seeds, counts those that settle on the original bag's rules, go on under these as
+// README.md advises, and end with this value.
+fn seeds_that_find(value: F64, changed: Packing, settings: Settings) -> Int {
+  var count = 0, stdout = FakeStdout.new()
+  for seed in 0..100 {
+    var rng = random.new(seed), colony = Colony<Int>.new(settings)
+    colony.run(original, 100, n => rng.below(n))
+    with Console = edit stdout { go_on(edit colony, edit rng, changed) }
+    if colony.best?.cost == -value { count += 1 }
+  }
+
+  count
+}
+
+test "the advice for changed rules finds the tent, or a valuable new item" {
+  expect seeds_that_find(60.0, Packing { ..original, max_kilos: 9 }, Settings {}) >= 95
+  with_canoe = Packing { ..original, items: [tent, stove, food, canoe] }
+  expect seeds_that_find(200.0, with_canoe, Settings {}) >= 95
+}
 END
+
+# The advice for changed rules is whatever follows them in their example.
+{
+  echo 'fn go_on(edit colony: Colony<Int>, edit rng: random.Rng, smaller: Packing) {'
+  awk '/^```/ { is_advice = 0 } is_advice; /^  smaller = / { is_advice = 1 }' "$readme"
+  echo '}'
+} >> src/bag.stet
 stet test src/bag.tests
