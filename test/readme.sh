@@ -46,6 +46,7 @@ expect_prints "food and map and stove: 92"
 block 1 | sed -e 's/^fn main() {$/fn pack(items: List<Item>, max_kilos: Int) {/' \
   -e '/^    items: \[$/,/^    \],$/d' -e 's/^    max_kilos: 10,$/    items, max_kilos,/' > src/bag.stet
 cat > src/bag.tests <<'END'
+import me/ant_colony { Pairing }
 import system { FakeStdout }
 
 // Returns the names and the value that the example prints.
@@ -108,6 +109,22 @@ test "the advice for changed rules finds the tent, or a valuable new item" {
   expect seeds_that_find(60.0, Packing { ..original, max_kilos: 9 }, Settings {}) >= 95
   with_canoe = Packing { ..original, items: [tent, stove, food, canoe] }
   expect seeds_that_find(200.0, with_canoe, Settings {}) >= 95
+}
+
+test "the advice finds the best bag after each kind of change, under every pairing" {
+  set_time_limit(120s)
+  changed = each(
+    Packing { ..original, max_kilos: 9 },
+    Packing { ..original, max_kilos: 11 },
+    Packing { ..original, items: [tent, stove, food, canoe] },
+    Packing { ..original, items: [tent, stove] },
+    Packing { ..original, items: [Item { ..tent, value: 90 }, stove, food] },
+    Packing { ..original, items: [tent, stove, Item { ..food, kilos: 6 }] },
+  )
+
+  best = every_bag(changed.items, changed.max_kilos).max_by(bag => bag.1) else panic("no bag")
+  settings = Settings { pairing: each(Pairing.all) }
+  expect seeds_that_find(best.1, changed, settings) >= 95
 }
 END
 
