@@ -83,7 +83,7 @@ An offer's chance is in proportion to its appeal, times its piece's strength, ti
 | `run_polished(rules, rounds, random_below, count, polisher)` | Runs more rounds with a polisher (see Polishing), and returns how many polished answers were dropped. |
 | `run_polished_round(rules, random_below, count, polisher)` | Runs one such round. Beside `best` and `dead_ends`, it returns `is_polished`, which says whether `best` came from the polisher, and `dropped`, which has a `BadAnswer` for each answer that was dropped, in order. |
 | `change_settings(ants, rate, floor, ceiling)` | Changes the settings that you name, and keeps the others (see Changing settings). |
-| `restarted()` | Returns a new colony with the same settings and strengths, no best, and 0 rounds. The old one is unchanged. |
+| `restarted()` | Returns a new colony with the same settings and strengths, no best, and 0 rounds. The old one is unchanged (see Going on). |
 | `best` | The cheapest answer so far, with its `pieces` and `cost`, or none. |
 | `rounds` | How many rounds have been run. |
 | `strengths.settings` | The settings that the colony has now. |
@@ -207,21 +207,34 @@ Each round or suggestion first builds the best answer again, if there is one, wh
 | `:dead_end` | The answer is now a dead end. |
 | `:cost_changed(was, now)` | It has another cost. |
 
-So a cost that's noisy, such as a timing, is refused even if your rules haven't changed. Running 0 rounds checks nothing.
-
-To go on after a refusal, use `restarted()`, which keeps what was learned. Add this to the end of the bag's `main`:
+So a cost that's noisy, such as a timing, is refused even if your rules haven't changed. Running 0 rounds checks nothing. Add this to the end of the bag's `main`:
 
 ```stet
-  smaller = Packing { ..packing, max_kilos: 9 }
-  colony.run(smaller, 500, n => rng.below(n)) catch BadRules.stale_best(how) {
+  lighter = Packing { ..packing, max_kilos: 9 }
+  colony.run(lighter, 1, n => rng.below(n)) catch BadRules.stale_best(how) {
     Console.print("The old best won't do: {how}")
-    colony = colony.restarted()
-    colony.run(smaller, 500, n => rng.below(n))
   }
+```
+It prints `The old best won't do: its piece at step 2 isn't offered`.
+
+### Going on
+**Whenever your rules change, restart the colony, and raise its floor to a tenth of its ceiling,** if it's lower than that. Do it under any pairing, and even if no round is refused, as when there's just a new piece. `restarted()` keeps every strength, and the higher floor gives faded choices a fair chance again. Add this to the end of the bag's `main`:
+
+```stet
+  // This colony has the default settings, and settles on the food and the stove.
+  colony = Colony<Int>.new()
+  colony.run(packing, 100, n => rng.below(n))
+
+  smaller = Packing { ..packing, max_kilos: 9 }
+  colony = colony.restarted()
+  colony.change_settings(floor: colony.strengths.settings.ceiling / 10.0)
+  colony.run(smaller, 500, n => rng.below(n))
 
   if colony.best is some(best) { Console.print(smaller.describe(best.pieces)) }
 ```
-It prints `The old best won't do: its piece at step 2 isn't offered`, and then `tent: 60`.
+It prints `tent: 60`. With the floor left as it was, only 8 seeds in 100 find the tent.
+
+There's a limit to this. A settled colony hardly tries new pieces, or those that it has learned to avoid. A higher floor helps, but it still leans toward its old answer, so a new colony may do better. On a large problem, lower the floor again once the search has had some rounds to look around.
 
 To carry the old best over, suggest its pieces to the restarted colony. If the new rules allow it, it's the best again, at its new cost. Add this to the end of the bag's `main`, in place of the last example:
 
@@ -229,6 +242,7 @@ To carry the old best over, suggest its pieces to the restarted colony. If the n
   dearer = Packing { ..packing, fee: 1 }
   old_best = colony.best
   colony = colony.restarted()
+  colony.change_settings(floor: colony.strengths.settings.ceiling / 10.0)
   if old_best is some(answer) {
     _ = colony.suggest(dearer, answer.pieces, 0) catch BadAnswer(why) {
       Console.print("Going on without it: {why}")
@@ -299,6 +313,7 @@ The hand-over itself is only tested: that your polisher gets the right answers, 
 - **Damaged saves.** JSON that has lost any member but `best` is refused, and `json.decode_strict` refuses any misspelled name.
 - **Repeating a search.** A seed finds what it did before there was polishing. A polisher that never beats the ants leaves the very same save, and takes no random numbers. A resumed search goes on exactly as an unbroken one would, with numbers, texts, records, pairs, variants, optionals and lists as pieces.
 - **Time.** Checking the best answer is one ant's work. One long answer takes about as long as many short ones with as many offers. Under every pairing, a round takes about as long as its offers and one lesson do, whether pieces are new at each step, come back now and then, or are always on offer.
+- **Going on.** After each of six changes to the bag, under every pairing, at least 95 seeds of 100 find the best bag.
 - **The examples above** print what's shown, and the first finds the best bag among a few items, with repeats, zeros and huge numbers.
 
 ### Checked as it runs

@@ -74,7 +74,8 @@ pub fn Colony.new(settings: Settings = Settings {}) -> Colony<Piece> {
 }
 
 // Returns a new colony with this one's settings and strengths, but no best answer and no rounds.
-// Use it to go on under rules that disagree with `best`.
+// Use it to go on under changed rules, and raise its floor to a tenth of its ceiling. Otherwise it
+// hardly tries new pieces, or those that it has learned to avoid.
 pub fn Colony.restarted(self) -> Colony<Piece> {
   claim result.best is none and result.rounds == 0 and identical(result.strengths, @strengths)
 

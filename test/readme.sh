@@ -1,5 +1,6 @@
 #!/bin/sh
 # Runs README.md's examples in a project of its own, and expects what README.md says that they print.
+# It also tries the bag on other items, and the advice for changed rules on other changes.
 set -eu
 
 package=$PWD
