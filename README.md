@@ -310,9 +310,9 @@ The hand-over itself is only tested: that your polisher gets the right answers, 
 - **Learning.** Strengths start halfway, faded choices are forgotten, and learning beats guessing.
 - **Ties.** If two ants tie in a round, the first wins. So does the first of two polished answers that tie.
 - **Refusals.** A refused change of settings gives the first that's wrong, its value and what's allowed. A stale best's refusal names what disagrees. A round lists the polished answers that it dropped, and why.
-- **Damaged saves.** JSON that has lost any member but `best` is refused, and `json.decode_strict` refuses any misspelled name.
+- **Damaged saves.** JSON that has lost any of a colony's own members but `best` is refused, and `json.decode_strict` refuses any misspelled name.
 - **Repeating a search.** A seed finds what it did before there was polishing. A polisher that never beats the ants leaves the very same save, and takes no random numbers. A resumed search goes on exactly as an unbroken one would, with numbers, texts, records, pairs, variants, optionals and lists as pieces.
-- **Time.** Checking the best answer is one ant's work. One long answer takes about as long as many short ones with as many offers. Under every pairing, a round takes about as long as its offers and one lesson do, whether pieces are new at each step, come back now and then, or are always on offer.
+- **Time.** Checking the best answer is one ant's work. One long answer takes about as long as many short ones with as many offers. Under every pairing, a round of five ants takes at most eight times as long as its offers and one lesson do, whether pieces are new at each step, come back now and then, or are always on offer.
 - **Going on.** After each of six changes to the bag, under every pairing, at least 95 seeds of 100 find the best bag.
 - **The examples above** print what's shown, and the first finds the best bag among a few items, with repeats, zeros and huge numbers.
 
