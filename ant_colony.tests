@@ -2,71 +2,8 @@ import bytes
 import codec
 import json
 import random
-import ./lottery { numbers_per_draw }
-
-// Any rules at all, for up to three steps among three pieces: the table says what's allowed after
-// each partial answer, and what it costs if nothing is.
-type Few = Int where 0 <= it < 3
-type Small = Int where -2 <= it <= 2
-data Fork { allowed: List<(Few, u8)>, cost: Small? }
-data Maze { forks: List<Fork> } where forks.size > 0
-
-fn Maze.fork_after(self, path: [Int]) -> Fork {
-  var number = 0
-  for piece in path { number = number * 3 + piece + 1 }
-  @forks[number % @forks.size]
-}
-
-Maze is Rules<Int> {
-  fn start(self) -> List<Int> { [] }
-
-  fn offers(self, path: List<Int>) -> List<Offer<Int>> {
-    if path.size == 3 { return [] }
-    @fork_after(path).allowed.map(((piece, appeal)) => Offer<Int> { piece, appeal: F64(appeal) })
-  }
-
-  fn add(self, edit path: List<Int>, piece: Int) { path.push(piece) }
-  fn cost(self, path: List<Int>) -> F64? { F64(try @fork_after(path).cost) }
-}
-
-fn Maze.allows(self, answer: Answer<Int>) -> Bool {
-  for at, piece in answer.pieces {
-    if not @offers(copy answer.pieces[..at]).any(offer => offer.piece == piece) { return false }
-  }
-
-  @offers(answer.pieces).is_empty() and @cost(answer.pieces) == answer.cost
-}
-
-// The first thing that's wrong with these pieces, if anything is.
-fn Maze.flaw_in(self, pieces: [Int]) -> BadAnswer? {
-  for at, piece in pieces {
-    offers = @offers(copy pieces[..at])
-    if offers.all(offer => offer.piece != piece) { return :not_offered(at + 1) }
-  }
-
-  if not @offers(copy pieces).is_empty() { return :unfinished }
-  if @cost(copy pieces) is none { :dead_end } else { none }
-}
-
-// Every list of up to three of a maze's pieces.
-fn every_path() -> List<List<Int>> {
-  var paths: List<List<Int>> = [[]]
-  for at in 0..1 + 3 + 9 {
-    for piece in 0..3 { paths.push(paths[at] + [piece]) }
-  }
-
-  paths
-}
-
-fn every_choice() -> List<Choice<Int>> {
-  var choices = List<Choice<Int>>()
-  for a in 0..3 {
-    choices.extend([:piece(a), :first(a)])
-    for b in 0..3 { choices.push(:pairing(a, b)) }
-  }
-
-  choices
-}
+import ./tests/helpers/doors { Aim, Doors, aimed_round, colony_of, numbers_per_draw }
+import ./tests/helpers/mazes { Few, Fork, Maze, Small, every_choice, every_path }
 
 test "the rules hold in any maze" (maze: Maze, settings: Settings, seed: Int) {
   var rng = random.new(seed), colony = Colony<Int>.new(Settings { ..settings, ants: 3 })
@@ -214,41 +151,10 @@ test "in any maze, a polished round is a plain one with a better best" (
   }
 }
 
-// An answer is a single door, and costs what's behind it.
-data Doors { costs: List<F64?> }
-
-Doors is Rules<Int> {
-  fn start(self) -> Int? { none }
-
-  fn offers(self, opened: Int?) -> List<Offer<Int>> {
-    if opened is none {
-      List.filled_by(@costs.size, door => Offer<Int> { piece: door })
-    } else {
-      []
-    }
-  }
-
-  fn add(self, edit opened: Int?, door: Int) { opened = door }
-  fn cost(self, opened: Int?) -> F64? { @costs[try opened] }
-}
-
-// Runs a round in which each ant draws the middle ticket of the next of `aims`. That opens the door
-// that was aimed at, as long as the doors' strengths are close.
-fn aim(edit colony: Colony<Int>, doors: Doors, aims: [Int]) -> Round<Int> {
-  var asked = 0
-  colony.run_round(doors, limit => {
-    door = aims[asked / numbers_per_draw]
-    asked += 1
-    limit * (2 * door + 1) / (2 * doors.costs.size)
-  })
-}
-
-fn colony_of(ants: AntCount) -> Colony<Int> { Colony.new(Settings { ants, rate: 0.01 }) }
-
 test "only the round's cheapest answer is reinforced, and the first wins a tie" {
   var colony = colony_of(4)
   start = colony.strengths.baseline
-  round = aim(edit colony, Doors { costs: [5.0, none, -3.0, -3.0] }, [0, 1, 2, 3])
+  round = aimed_round(edit colony, Doors { costs: [5.0, none, -3.0, -3.0] }, [0, 1, 2, 3])
   expect round == Round<Int> { best: Answer { pieces: [2], cost: -3.0 }, dead_ends: 1 }
   expect colony.best == round.best and colony.rounds == 1
   expect colony.strengths.get(:piece(2)) > start
@@ -260,7 +166,7 @@ test "a round reports the first of its cheapest answers" (costs: [Small?; 3], ai
   doors = Doors { costs: costs.map(cost => cost.map(whole => F64(whole))) }
   answers = aims.filter_map(door => Answer<Int> { pieces: [door], cost: try doors.costs[door] })
   var colony = colony_of(aims.size)
-  round = aim(edit colony, doors, aims.map(door => Int(door)))
+  round = aimed_round(edit colony, doors, aims.map(door => Int(door)))
   expect round.best == answers.sorted_by(answer => answer.cost).first()
   expect round.dead_ends == aims.size - answers.size
 }
@@ -268,9 +174,9 @@ test "a round reports the first of its cheapest answers" (costs: [Small?; 3], ai
 test "a round that does no better is learned from, but doesn't replace the best" {
   var colony = colony_of(1)
   doors = Doors { costs: [1.0, each(1.0, 9.0)] }
-  _ = aim(edit colony, doors, [0])
+  _ = aimed_round(edit colony, doors, [0])
   before = colony.strengths.get(:piece(1))
-  _ = aim(edit colony, doors, [1])
+  _ = aimed_round(edit colony, doors, [1])
   expect colony.best == Answer<Int> { pieces: [0], cost: 1.0 }
   expect colony.strengths.get(:piece(1)) > before
 }
@@ -278,9 +184,9 @@ test "a round that does no better is learned from, but doesn't replace the best"
 test "a round of dead ends keeps the best, and everything fades" {
   var colony = colony_of(2)
   doors = Doors { costs: [1.0, none] }
-  _ = aim(edit colony, doors, [0, 0])
+  _ = aimed_round(edit colony, doors, [0, 0])
   before = copy colony
-  expect aim(edit colony, doors, [1, 1]) == Round<Int> { best: none, dead_ends: 2 }
+  expect aimed_round(edit colony, doors, [1, 1]) == Round<Int> { best: none, dead_ends: 2 }
   expect colony.best == before.best
   expect every_choice().all(choice => colony.strengths.get(choice) < before.strengths.get(choice))
 }
@@ -288,25 +194,15 @@ test "a round of dead ends keeps the best, and everything fades" {
 // Six ants take A, C, D, C, B and E. It returns the round, and the doors that the polisher got.
 fn polish_doors(count: PolishCount, polisher: fn(Int) -> List<Int>?) -> (Round<Int>, Text) {
   doors = Doors { costs: [3.0, 1.0, 1.0, none, 2.0] }
-  aims = [0, 2, 3, 2, 1, 4]
-  var colony = colony_of(6), asked = 0, given = ""
-  round = colony.run_polished_round(
-    doors,
-    limit => {
-      door = aims[asked / numbers_per_draw]
-      asked += 1
-      limit * (2 * door + 1) / 10
-    },
-    count,
-    answer => {
-      door = answer.pieces[0]
-      expect answer.cost == doors.costs[door]
-      given.push("ABCDE"[door])
-      polisher(door)
-    },
-  )
+  var colony = colony_of(6), aim = Aim { doors, targets: [0, 2, 3, 2, 1, 4] }, given = ""
+  round = colony.run_polished_round(doors, limit => aim.below(limit), count, answer => {
+    door = answer.pieces[0]
+    expect answer.cost == doors.costs[door]
+    given.push("ABCDE"[door])
+    polisher(door)
+  })
 
-  expect asked == 6 * numbers_per_draw and colony.best == round.best
+  expect aim.asked == 6 * numbers_per_draw and colony.best == round.best
   (round, given)
 }
 
@@ -334,13 +230,10 @@ test "a round says why each answer was dropped, in order" {
 
 test "of polished answers that tie, the first wins" {
   doors = Doors { costs: [5.0, 1.0, 1.0, 6.0] }
-  var colony = colony_of(2), asked = 0
+  var colony = colony_of(2), aim = Aim { doors, targets: [3, 0] }
   round = colony.run_polished_round(
     doors,
-    limit => {
-      asked += 1
-      if asked <= numbers_per_draw { limit - 1 } else { 0 }
-    },
+    limit => aim.below(limit),
     2,
     answer => if answer.pieces[0] == 0 { [2] } else { [1] },
   )
@@ -407,15 +300,16 @@ test "each of a great many offers can be chosen" {
   doors = Doors { costs: List.filled_by(1000, door => some(F64(door))) }
   for door in 0..1000 {
     var colony = colony_of(1)
-    expect aim(edit colony, doors, [door]).best == Answer<Int> { pieces: [door], cost: F64(door) }
+    expect aimed_round(edit colony, doors, [door]).best
+      == Answer<Int> { pieces: [door], cost: F64(door) }
   }
 }
 
 test "a round that fails changes nothing" {
   var colony = colony_of(2)
   before = copy colony
-  expect aim(edit colony, Doors { costs: [1.0, F64.nan()] }, [0, 1]) fails BadRules.cost(_)
-  expect aim(edit colony, Doors { costs: [1.0, 2.0] }, [0, 7]) fails BadRandomNumber { .. }
+  expect aimed_round(edit colony, Doors { costs: [1.0, F64.nan()] }, [0, 1]) fails BadRules.cost(_)
+  expect aimed_round(edit colony, Doors { costs: [1.0, 2.0] }, [0, 7]) fails BadRandomNumber { .. }
   expect colony == before
 }
 

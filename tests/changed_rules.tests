@@ -1,8 +1,8 @@
-// Resuming README.md's bag under rules that have changed.
+// Resuming a camping bag under rules that have changed.
 import ant_colony { BadRules, Colony, Offer, Rules, Settings }
 import json
 import random
-import ./bag { Item, Packing, food, stove, tent }
+import ./helpers/camping { Item, Packing, food, stove, tent }
 
 // The colony after 50 rounds, both as it is and as it's read back from JSON.
 fn packed() -> Colony<Item> {

@@ -1,10 +1,10 @@
-// Changing the settings of a colony that packs README.md's bag. With numbers that are all 0, every
+// Changing the settings of a colony that packs a camping bag. With numbers that are all 0, every
 // ant packs the tent.
 import ant_colony { Answer, BadSettings, Colony, Settings }
 import bytes
 import json
 import random
-import ./bag { Item, Packing, expect_strength, food, new_colony, stove, tent }
+import ./helpers/camping { Item, Packing, expect_strength, food, new_colony, stove, tent }
 
 const packing = Packing {}
 const original = Settings { ants: 20, rate: 0.5, floor: 0.2, ceiling: 1.0, pairing: :unpaired }

@@ -2,7 +2,7 @@
 import ant_colony { Colony, Settings }
 import json { Json }
 import random
-import ./bag { Item, Packing }
+import ./helpers/camping { Item, Packing }
 
 const whole = `{"strengths":{`
   + `"settings":{"ants":3,"rate":0.5,"floor":0.2,"ceiling":2,"pairing":"unpaired"},`

@@ -1,23 +1,10 @@
 // Searches whose random numbers come from small generators.
-import ant_colony { BadRandomNumber, Colony, Offer, Rules, Settings }
+import ant_colony { BadRandomNumber, Colony, Settings }
 import random
+import ./helpers/doors { Doors }
 
-// An answer is a single door, and they all cost the same.
-data Doors { appeals: List<F64> }
-
-Doors is Rules<Int> {
-  fn start(self) -> Bool { false }
-
-  fn offers(self, is_open: Bool) -> List<Offer<Int>> {
-    if is_open { return [] }
-    List.filled_by(@appeals.size, door => Offer<Int> { piece: door, appeal: @appeals[door] })
-  }
-
-  fn add(self, edit is_open: Bool, _door: Int) { is_open = true }
-  fn cost(self, _is_open: Bool) -> F64? { 0.0 }
-}
-
-fn equal_doors(count: Size) -> Doors { Doors { appeals: List.filled(count, 1.0) } }
+fn free_doors(appeals: [F64]) -> Doors { Doors { costs: appeals.map(_ => some(0.0)), appeals } }
+fn equal_doors(count: Size) -> Doors { free_doors(List.filled(count, 1.0)) }
 
 // One ant, which learns nothing.
 fn lone_ant() -> Colony<Int> { Colony.new(Settings { ants: 1, floor: 1.0, ceiling: 1.0 }) }
@@ -43,7 +30,7 @@ test "a 32-bit number modulo n takes equal doors equally often" {
 
 test "a 31-bit generator takes doors in proportion to their appeals" {
   var x = 1
-  counts = visits(Doors { appeals: [1.0, 3.0] }, 20_000, n => {
+  counts = visits(free_doors([1.0, 3.0]), 20_000, n => {
     x = x * 48271 % 2147483647
     x % n
   })
@@ -58,7 +45,7 @@ test "a generator of any width gives each door its chance" (
   bits: Width,
   seed: Int,
 ) {
-  doors = Doors { appeals: List.filled_by(4, door => 1.0 + F64(appeals[door])) }
+  doors = free_doors(List.filled_by(4, door => 1.0 + F64(appeals[door])))
   total = doors.appeals.sum(appeal => appeal)
   var rng = random.new(seed)
 

@@ -1,7 +1,7 @@
-// Polishing answers for README.md's bag. A source that always gives 0 has every ant pack the tent.
+// Polishing answers for a camping bag. A source that always gives 0 has every ant pack the tent.
 import ant_colony { Answer, BadAnswer, BadRules, Round }
 import json
-import ./bag { Item, Packing, expect_strength, food, new_colony, stove, tent }
+import ./helpers/camping { Item, Packing, expect_strength, food, new_colony, stove, tent }
 
 const packing = Packing {}
 const just_tent = Answer<Item> { pieces: [tent], cost: -60.0 }

@@ -1,8 +1,8 @@
-// Suggesting answers for README.md's bag.
+// Suggesting answers for a camping bag.
 import ant_colony { Answer, BadAnswer, BadRules, Colony, Pairing, Suggestion }
 import json
 import random
-import ./bag { Item, Packing, expect_strength, food, new_colony, stove, tent }
+import ./helpers/camping { Item, Packing, expect_strength, food, new_colony, stove, tent }
 
 const packing = Packing {}
 

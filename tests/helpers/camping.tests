@@ -1,4 +1,5 @@
-// README.md's bag, for other tests to use. Its three items all differ, so here they're the pieces.
+// Rules for packing a camping bag, whose pieces are records. Its fields are ways to change the
+// rules, and it panics if it's asked to add a piece that it hasn't offered.
 import ant_colony { Choice, Colony, Offer, Pairing, Rules, Settings }
 import bytes { Bytes }
 import json { Json }
@@ -12,7 +13,7 @@ pub const tent = Item { name: "tent", kilos: 6, value: 60 }
 pub const stove = Item { name: "stove", kilos: 5, value: 45 }
 pub const food = Item { name: "food", kilos: 5, value: 40 }
 
-// The defaults are README.md's rules.
+// With the defaults, the stove and the food are best. Numbers that are all 0 pack the tent.
 pub data Packing {
   items: List<Item> = [tent, stove, food],
   max_kilos: Int = 10,
