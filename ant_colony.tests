@@ -1,9 +1,8 @@
-import bytes
-import codec
 import json
 import random
 import ./tests/helpers/doors { Aim, Doors, aimed_round, colony_of, numbers_per_draw }
 import ./tests/helpers/mazes { Few, Fork, Maze, Small, every_choice, every_path }
+import ./tests/helpers/saves { read_back }
 
 test "the rules hold in any maze" (maze: Maze, settings: Settings, seed: Int) {
   var rng = random.new(seed), colony = Colony<Int>.new(Settings { ..settings, ants: 3 })
@@ -62,7 +61,7 @@ test "as its settings change, a colony follows them and can still be saved" (
     colony.change_settings(settings.ants, settings.rate, settings.floor, settings.ceiling)
     expect colony.strengths.settings == settings
     expect colony.best == before.best and colony.rounds == before.rounds
-    expect json.decode<Colony<Int>>(json.encode(colony)) == colony
+    expect read_back(colony, :json) == colony
 
     round = colony.run_round(maze, n => rng.below(n))
     expect (round.best is none) == (round.dead_ends == settings.ants)
@@ -395,72 +394,6 @@ test "the user's own failure reaches the user from a suggestion" {
   expect colony.suggest(Quote { price: none }, [], 1) fails NoQuote {}
   expect colony == colony_of(1)
   expect colony.suggest(Quote { price: 2.0 }, [], 1) == Suggestion { cost: 2.0, is_new_best: true }
-}
-
-test "a saved search resumes as if it hadn't stopped" (maze: Maze, settings: Settings, seed: Int) {
-  var rng = random.new(seed), colony = Colony<Int>.new(Settings { ..settings, ants: 3 })
-  colony.run(maze, each(0, 5), n => rng.below(n))
-
-  var resumed = if each(true, false) {
-    json.decode<Colony<Int>>(json.encode(colony))
-  } else {
-    bytes.try_decode<Colony<Int>>(bytes.encode(colony)) else panic("unreadable")
-  }
-
-  var resumed_rng = json.decode<random.Rng>(json.encode(rng))
-  colony.run(maze, 5, n => rng.below(n))
-  resumed.run(maze, 5, n => resumed_rng.below(n))
-  expect resumed == colony
-}
-
-fn saved_colony() -> Text {
-  var colony = Colony<Int>.new(Settings { ants: 1, rate: 0.5, floor: 1.0, ceiling: 16.0 })
-  colony.run(Doors { costs: [7.0] }, 1, _ => 0)
-  json.encode(colony)
-}
-
-// Users keep these files, so a change here has to go on reading the old form.
-test "the saved form stays the same" {
-  expect saved_colony()
-    == `{"strengths":{`
-      + `"settings":{"ants":1,"rate":0.5,"floor":1,"ceiling":16,"pairing":"in_order"},`
-      + `"baseline":4.25,"learned":[[{"piece":0},12.25],[{"first":0},12.25]]},`
-      + `"best":{"pieces":[0],"cost":7},"rounds":1}`
-}
-
-const saved_hex = "833814ed80cdd982df3064db4100e20000000000001c4001830e13ba75d1c8856521e4322a"
-  + "4a5b77fab4e20000000000003040e2000000000000e03fc0c88801e2000000000000f03fe2"
-  + "000000000000114064c1400600e20000000000802840c1c09000e20000000000802840"
-
-fn read_hex(hex: Str) -> Colony<Int>? {
-  bytes.try_decode<Colony<Int>>(codec.from_hex(hex) else panic("that isn't hex"))
-}
-
-test "a colony that an earlier version saved as bytes can be read" {
-  expect read_hex(saved_hex) == json.decode<Colony<Int>>(saved_colony())
-}
-
-test "saved bytes that break the rules are refused" {
-  // These are a learned strength, the baseline, the floor, the rate and the best cost.
-  (good, bad) = each((12.25, 16.5), (4.25, 0.5), (1.0, 0.0), (0.5, 1.5), (7.0, F64.infinity()))
-  damaged = saved_hex.replace(hex_of(good), hex_of(each(bad, F64.nan())))
-  expect read_hex(damaged) is none
-}
-
-fn hex_of(number: F64) -> Text { codec.hex(number.bits().le_bytes()) }
-
-test "a saved colony that breaks the rules is refused" {
-  (good, bad) = each(
-    ("12.25", "16.5"),
-    ("12.25", "0.5"),
-    ("4.25", "0.5"),
-    (`"floor":1`, `"floor":0`),
-    (`"floor":1`, `"floor":17`),
-    (`"ants":1`, `"ants":0`),
-    (`"rate":0.5`, `"rate":1.5`),
-  )
-
-  expect json.decode<Colony<Int>>(saved_colony().replace(good, bad)) fails json.Error { .. }
 }
 
 test "a failure says what was wrong" {

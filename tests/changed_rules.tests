@@ -3,13 +3,14 @@ import ant_colony { BadRules, Colony, Offer, Rules, Settings }
 import json
 import random
 import ./helpers/camping { Item, Packing, food, stove, tent }
+import ./helpers/saves { open_json, read_back }
 
 // The colony after 50 rounds, both as it is and as it's read back from JSON.
 fn packed() -> Colony<Item> {
   var rng = random.new(1), colony = Colony<Item>.new(Settings { pairing: :unpaired })
   colony.run(Packing {}, 50, n => rng.below(n))
   expect colony.best?.cost == -85.0
-  if each(false, true) { json.decode<Colony<Item>>(json.encode(colony)) } else { colony }
+  if each(false, true) { read_back(colony, :json) } else { colony }
 }
 
 // Expects a refusal that takes no random number and changes nothing, and returns it.
@@ -61,7 +62,7 @@ test "a cost that isn't finite is the fault of the rules, and not of the best an
 }
 
 test "a best answer that was edited in a save is refused" {
-  var colony = json.decode<Colony<Item>>(json.encode(packed()).replace(`"cost":-85`, `"cost":-99`))
+  var colony = open_json<Item>(json.encode(packed()).replace(`"cost":-85`, `"cost":-99`))
   expect colony.run(Packing {}, 1, Random.below) fails BadRules.stale_best(_)
 }
 

@@ -1,10 +1,10 @@
 // Changing the settings of a colony that packs a camping bag. With numbers that are all 0, every
 // ant packs the tent.
 import ant_colony { Answer, BadSettings, Colony, Settings }
-import bytes
 import json
 import random
 import ./helpers/camping { Item, Packing, expect_strength, food, new_colony, stove, tent }
+import ./helpers/saves { Format, read_back }
 
 const packing = Packing {}
 const original = Settings { ants: 20, rate: 0.5, floor: 0.2, ceiling: 1.0, pairing: :unpaired }
@@ -82,7 +82,7 @@ test "a strength that's outside the new limits moves to the nearer one, and does
   colony.change_settings(floor: floor, ceiling: ceiling)
   expect_strengths(colony, of_tent, of_others)
   expect colony.best == just_the_tent and colony.rounds == 1
-  expect read_back(colony) == colony
+  expect read_back(colony, each(Format.all)) == colony
 
   colony.change_settings(floor: 0.01, ceiling: 3.0)
   expect_strengths(colony, of_tent, of_others)
@@ -105,30 +105,6 @@ test "changes add up, and lessons and a restarted colony follow them" {
   restarted = colony.restarted()
   expect_strengths(restarted, 0.6, 0.725)
   expect restarted.strengths.settings == Settings { ..original, rate: 0.25, ceiling: 2.0 }
-}
-
-// Saves a colony and reads it again, in each format.
-fn read_back(colony: Colony<Item>) -> Colony<Item> {
-  if each(true, false) {
-    json.decode<Colony<Item>>(json.encode(colony))
-  } else {
-    bytes.try_decode<Colony<Item>>(bytes.encode(colony)) else panic("unreadable")
-  }
-}
-
-test "a change is saved, and can be made to a colony that was read from a save" {
-  var unbroken = after_one_round()
-  unbroken.change_settings(floor: 0.01)
-
-  var saved_after = read_back(unbroken), saved_before = read_back(after_one_round())
-  expect saved_after.strengths.settings.floor == 0.01
-  saved_before.change_settings(floor: 0.01)
-
-  unbroken.run(packing, 5, _ => 0)
-  saved_after.run(packing, 5, _ => 0)
-  saved_before.run(packing, 5, _ => 0)
-  expect json.encode(saved_after) == json.encode(unbroken)
-  expect json.encode(saved_before) == json.encode(unbroken)
 }
 
 test "the same settings change nothing, even where a learned strength equals the baseline" {

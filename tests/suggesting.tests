@@ -3,6 +3,7 @@ import ant_colony { Answer, BadAnswer, BadRules, Colony, Pairing, Suggestion }
 import json
 import random
 import ./helpers/camping { Item, Packing, expect_strength, food, new_colony, stove, tent }
+import ./helpers/saves { read_back }
 
 const packing = Packing {}
 
@@ -31,7 +32,7 @@ test "a suggestion teaches its pairings" {
 }
 
 fn taught_twice() -> Colony<Item> {
-  var colony = json.decode<Colony<Item>>(json.encode(taught_once()))
+  var colony = read_back(taught_once(), :json)
   expect colony.suggest(packing, [food, stove], 0) == Suggestion { cost: -85.0, is_new_best: false }
   expect colony.suggest(packing, [tent], 1) == Suggestion { cost: -60.0, is_new_best: false }
   colony
