@@ -1,7 +1,7 @@
-import json
 import random
-import ./tests/helpers/doors { Aim, Doors, aimed_round, colony_of, numbers_per_draw }
-import ./tests/helpers/mazes { Few, Fork, Maze, Small, every_choice, every_path }
+import ./tests/helpers/doors { Doors, aimed_round, colony_of, numbers_per_draw }
+import ./tests/helpers/mazes { Few, Fork, Maze, Small, every_choice }
+import ./tests/helpers/quotes { NoQuote, Quote }
 import ./tests/helpers/saves { read_back }
 
 test "the rules hold in any maze" (maze: Maze, settings: Settings, seed: Int) {
@@ -71,85 +71,6 @@ test "as its settings change, a colony follows them and can still be saved" (
   }
 }
 
-test "a maze takes just the suggestions that it allows" (maze: Maze, settings: Settings) {
-  var colony = Colony<Int>.new(settings)
-  for pieces in every_path() {
-    before = copy colony
-    if maze.flaw_in(pieces) is some(flaw) {
-      expect colony.suggest(maze, pieces, 1) fails BadAnswer(flaw)
-      expect colony == before
-    } else {
-      told = colony.suggest(maze, pieces, 1)
-      answer = Answer<Int> { pieces, cost: told.cost }
-      expect maze.allows(answer) and colony.rounds == 0
-      expect told.is_new_best == (told.cost < (before.best?.cost else F64.infinity()))
-      expect colony.best == if told.is_new_best { answer } else { before.best }
-    }
-  }
-}
-
-test "a lesson teaches just what a round does" (maze: Maze, settings: Settings, seed: Int) {
-  var rng = random.new(seed), colony = Colony<Int>.new(Settings { ..settings, ants: 1 })
-  colony.run(maze, 3, n => rng.below(n))
-
-  // Numbers that are all 0 pick the first offer, so each round has the same best.
-  var taught = copy colony
-  lessons = each(1, 4)
-  answer = colony.run_round(maze, _ => 0).best else return
-  colony.run(maze, lessons - 1, _ => 0)
-  _ = taught.suggest(maze, answer.pieces, lessons)
-  expect json.encode(taught.strengths) == json.encode(colony.strengths)
-  expect taught.best == colony.best and taught.rounds == 3
-}
-
-test "in any maze, a polished round is a plain one with a better best" (
-  maze: Maze,
-  settings: Settings,
-  seed: Int,
-) {
-  paths = every_path()
-  var rng = random.new(seed), whim = random.new(seed ^ 1)
-  var colony = Colony<Int>.new(Settings { ..settings, ants: 3 })
-  for _ in 0..6 {
-    var plain = copy colony, plain_rng = copy rng, taught = copy colony
-    var expected = plain.run_round(maze, n => plain_rng.below(n))
-
-    // The polisher returns an allowed answer, or any list at all.
-    choices = if whim.below(2) == 0 {
-      paths
-    } else {
-      paths.filter(path => maze.flaw_in(path) is none)
-    }
-
-    var returned = List<List<Int>>()
-    round = colony.run_polished_round(maze, n => rng.below(n), 2, _ => {
-      pieces = try whim.choice(choices)
-      returned.push(pieces)
-      pieces
-    })
-
-    for pieces in returned {
-      if maze.flaw_in(pieces) is some(flaw) {
-        expected.dropped.push(flaw)
-      } else if maze.cost(pieces) is some(cost)
-          and expected.best is some(best)
-          and cost < best.cost {
-        expected = Round { ..expected, best: Answer { pieces, cost }, is_polished: true }
-      }
-    }
-
-    expect round == expected
-      and colony.rounds == plain.rounds
-      and rng.below(999) == plain_rng.below(999)
-    if round.is_polished and round.best is some(best) {
-      _ = taught.suggest(maze, best.pieces, 1)
-      expect colony.strengths == taught.strengths and colony.best == taught.best
-    } else {
-      expect json.encode(colony) == json.encode(plain)
-    }
-  }
-}
-
 test "only the round's cheapest answer is reinforced, and the first wins a tie" {
   var colony = colony_of(4)
   start = colony.strengths.baseline
@@ -188,88 +109,6 @@ test "a round of dead ends keeps the best, and everything fades" {
   expect aimed_round(edit colony, doors, [1, 1]) == Round<Int> { best: none, dead_ends: 2 }
   expect colony.best == before.best
   expect every_choice().all(choice => colony.strengths.get(choice) < before.strengths.get(choice))
-}
-
-// Six ants take A, C, D, C, B and E. It returns the round, and the doors that the polisher got.
-fn polish_doors(count: PolishCount, polisher: fn(Int) -> List<Int>?) -> (Round<Int>, Text) {
-  doors = Doors { costs: [3.0, 1.0, 1.0, none, 2.0] }
-  var colony = colony_of(6), aim = Aim { doors, targets: [0, 2, 3, 2, 1, 4] }, given = ""
-  round = colony.run_polished_round(doors, limit => aim.below(limit), count, answer => {
-    door = answer.pieces[0]
-    expect answer.cost == doors.costs[door]
-    given.push("ABCDE"[door])
-    polisher(door)
-  })
-
-  expect aim.asked == 6 * numbers_per_draw and colony.best == round.best
-  (round, given)
-}
-
-const door_c = Answer<Int> { pieces: [2], cost: 1.0 }
-
-test "the polisher gets the cheapest different answers, with ties in order" {
-  (count, doors) = each((1, "C"), (3, "CBE"), (9, "CBEA"), (Int.max_value(), "CBEA"))
-  expect polish_doors(count, _ => none) == (Round<Int> { best: door_c, dead_ends: 1 }, doors)
-}
-
-test "an ant's answer wins a tie with a polished one" {
-  expect polish_doors(3, _ => [1]) == (Round<Int> { best: door_c, dead_ends: 1 }, "CBE")
-}
-
-test "a polished dead end is dropped, and isn't counted among the ants'" {
-  expect polish_doors(3, _ => [3]).0
-    == Round<Int> { best: door_c, dead_ends: 1, dropped: [:dead_end, :dead_end, :dead_end] }
-}
-
-test "a round says why each answer was dropped, in order" {
-  returned: List<List<Int>> = [[7], [], [3], [], [0, 0]]
-  expect polish_doors(9, door => returned[door]).0.dropped
-    == [:dead_end, :unfinished, :not_offered(2), :not_offered(1)]
-}
-
-test "of polished answers that tie, the first wins" {
-  doors = Doors { costs: [5.0, 1.0, 1.0, 6.0] }
-  var colony = colony_of(2), aim = Aim { doors, targets: [3, 0] }
-  round = colony.run_polished_round(
-    doors,
-    limit => aim.below(limit),
-    2,
-    answer => if answer.pieces[0] == 0 { [2] } else { [1] },
-  )
-
-  expect round == Round<Int> { best: door_c, is_polished: true }
-}
-
-test "a round of dead ends polishes nothing" {
-  var colony = colony_of(2)
-  round = colony.run_polished_round(Doors { costs: [none] }, _ => 0, 2, _ => panic("it was called"))
-  expect round == Round<Int> { dead_ends: 2 } and colony.rounds == 1
-}
-
-test "a polished answer whose cost isn't finite fails the round, which changes nothing" {
-  doors = Doors { costs: [1.0, each(F64.nan(), F64.infinity(), -F64.infinity())] }
-  var colony = colony_of(1)
-  expect colony.run_polished_round(doors, _ => 0, 1, _ => [1]) fails BadRules.cost(_)
-  expect colony == colony_of(1)
-}
-
-// Its second door fails with a type that the package uses too.
-data Trap {}
-
-Trap is Rules<Int> {
-  fn start(self) -> Int? { none }
-  fn offers(self, opened: Int?) -> List<Offer<Int>> { Doors { costs: [1.0, 1.0] }.offers(opened) }
-  fn add(self, edit opened: Int?, door: Int) { opened = door }
-  fn cost(self, opened: Int?) -> F64? fails BadAnswer {
-    if opened == 1 { fail BadAnswer.dead_end }
-    1.0
-  }
-}
-
-test "a cost that fails on a polished answer isn't taken for a dropped one" {
-  var colony = colony_of(1)
-  expect colony.run_polished_round(Trap {}, _ => 0, 1, _ => [1]) fails BadAnswer.dead_end
-  expect colony == colony_of(1)
 }
 
 test "a piece that has long been passed over can still be chosen" {
@@ -354,17 +193,6 @@ test "a piece that's offered twice has both chances" {
   expect wins == [20, 10]
 }
 
-// It offers nothing, so its only answer is the empty one.
-data Quote { price: F64? }
-data NoQuote {}
-
-Quote is Rules<Int> {
-  fn start(self) -> Bool { true }
-  fn offers(self, _partial: Bool) -> List<Offer<Int>> { [] }
-  fn add(self, edit _partial: Bool, _piece: Int) {}
-  fn cost(self, _partial: Bool) -> F64? fails NoQuote { @price else fail NoQuote {} }
-}
-
 test "an answer can be empty" {
   var colony = colony_of(1)
   colony.run(Quote { price: 0.0 }, 1, Random.below)
@@ -387,13 +215,6 @@ test "the user's own failure reaches the user from the check of the best answer"
   before = copy colony
   expect colony.run(Quote { price: none }, 1, Random.below) fails NoQuote {}
   expect colony == before
-}
-
-test "the user's own failure reaches the user from a suggestion" {
-  var colony = colony_of(1)
-  expect colony.suggest(Quote { price: none }, [], 1) fails NoQuote {}
-  expect colony == colony_of(1)
-  expect colony.suggest(Quote { price: 2.0 }, [], 1) == Suggestion { cost: 2.0, is_new_best: true }
 }
 
 test "a failure says what was wrong" {

@@ -1,8 +1,11 @@
-// Suggesting answers for a camping bag.
-import ant_colony { Answer, BadAnswer, BadRules, Colony, Pairing, Suggestion }
+// Suggesting answers, and learning from their lessons.
+import ant_colony { Answer, BadAnswer, BadRules, Colony, Pairing, Settings, Suggestion }
 import json
 import random
 import ./helpers/camping { Item, Packing, expect_strength, food, new_colony, stove, tent }
+import ./helpers/doors { colony_of }
+import ./helpers/mazes { Maze, every_path }
+import ./helpers/quotes { NoQuote, Quote }
 import ./helpers/saves { read_back }
 
 const packing = Packing {}
@@ -94,4 +97,42 @@ test "an old best can be carried over to changed rules" {
 
   colony.run(dearer, 10, n => rng.below(n))
   expect colony.best == Answer<Item> { pieces: [stove, food], cost: -84.0 } and colony.rounds == 10
+}
+
+test "the user's own failure reaches the user from a suggestion" {
+  var colony = colony_of(1)
+  expect colony.suggest(Quote { price: none }, [], 1) fails NoQuote {}
+  expect colony == colony_of(1)
+  expect colony.suggest(Quote { price: 2.0 }, [], 1) == Suggestion { cost: 2.0, is_new_best: true }
+}
+
+test "a maze takes just the suggestions that it allows" (maze: Maze, settings: Settings) {
+  var colony = Colony<Int>.new(settings)
+  for pieces in every_path() {
+    before = copy colony
+    if maze.flaw_in(pieces) is some(flaw) {
+      expect colony.suggest(maze, pieces, 1) fails BadAnswer(flaw)
+      expect colony == before
+    } else {
+      told = colony.suggest(maze, pieces, 1)
+      answer = Answer<Int> { pieces, cost: told.cost }
+      expect maze.allows(answer) and colony.rounds == 0
+      expect told.is_new_best == (told.cost < (before.best?.cost else F64.infinity()))
+      expect colony.best == if told.is_new_best { answer } else { before.best }
+    }
+  }
+}
+
+test "a lesson teaches just what a round does" (maze: Maze, settings: Settings, seed: Int) {
+  var rng = random.new(seed), colony = Colony<Int>.new(Settings { ..settings, ants: 1 })
+  colony.run(maze, 3, n => rng.below(n))
+
+  // Numbers that are all 0 pick the first offer, so each round has the same best.
+  var taught = copy colony
+  lessons = each(1, 4)
+  answer = colony.run_round(maze, _ => 0).best else return
+  colony.run(maze, lessons - 1, _ => 0)
+  _ = taught.suggest(maze, answer.pieces, lessons)
+  expect json.encode(taught.strengths) == json.encode(colony.strengths)
+  expect taught.best == colony.best and taught.rounds == 3
 }
