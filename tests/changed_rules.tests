@@ -1,8 +1,11 @@
-// Resuming a camping bag under rules that have changed.
+// Going on under rules that have changed: the check of the best answer, and restarting.
 import ant_colony { BadRules, Colony, Offer, Rules, Settings }
 import json
 import random
 import ./helpers/camping { Item, Packing, food, stove, tent }
+import ./helpers/doors { colony_of }
+import ./helpers/mazes { Fork, Maze }
+import ./helpers/quotes { NoQuote, Quote }
 import ./helpers/saves { open_json, read_back }
 
 // The colony after 50 rounds, both as it is and as it's read back from JSON.
@@ -128,4 +131,34 @@ test "a cost that changes during a run stops it at the next round" with Shop = F
   Shop.price.answer_next(2.0)
   expect colony.run(Basket {}, 5, Random.below) fails BadRules.stale_best(:cost_changed(_, _))
   expect colony.rounds == 1
+}
+
+test "the user's own failure reaches the user from the check of the best answer" {
+  var colony = colony_of(1)
+  colony.run(Quote { price: 1.0 }, 1, Random.below)
+  before = copy colony
+  expect colony.run(Quote { price: none }, 1, Random.below) fails NoQuote {}
+  expect colony == before
+}
+
+test "as a maze changes, a round runs just when it allows the best answer" (
+  first: Maze,
+  changes: List<(Size, Fork)>,
+  seed: Int,
+) {
+  var rng = random.new(seed), colony = Colony<Int>.new(Settings { ants: 3 }), maze = copy first
+  for (at, fork) in changes {
+    before = copy colony
+    if colony.best is some(best) and not maze.allows(best) {
+      expect colony.run(maze, 1, _ => panic("the round wasn't refused")) fails BadRules.stale_best(
+        _
+      )
+      expect colony == before
+    } else {
+      colony.run(maze, 1, n => rng.below(n))
+      if colony.best is some(best) { expect maze.allows(best) }
+    }
+
+    maze.forks[at % maze.forks.size] = fork
+  }
 }

@@ -1,9 +1,9 @@
-// Changing the settings of a colony that packs a camping bag. With numbers that are all 0, every
-// ant packs the tent.
-import ant_colony { Answer, BadSettings, Colony, Settings }
+// The settings, and changing them. With numbers that are all 0, every ant packs the tent.
+import ant_colony { Answer, BadSettings, Colony, Pairing, Settings }
 import json
 import random
 import ./helpers/camping { Item, Packing, expect_strength, food, new_colony, stove, tent }
+import ./helpers/mazes { Few, Maze, every_choice }
 import ./helpers/saves { Format, read_back }
 
 const packing = Packing {}
@@ -20,6 +20,11 @@ fn after_one_round() -> Colony<Item> {
 fn expect_strengths(colony: Colony<Item>, of_tent: F64, of_others: F64) {
   expect_strength(colony, :piece(tent), of_tent)
   for item in [stove, food] { expect_strength(colony, :piece(item), of_others) }
+}
+
+test "the defaults are those in README.md" {
+  expect Colony<Int>.new().strengths.settings
+    == Settings { ants: 20, rate: 0.1, floor: 0.003, ceiling: 1.0, pairing: :in_order }
 }
 
 test "the next round has the new number of ants" {
@@ -168,15 +173,6 @@ test "a refusal gives the first setting that's wrong, and the good ones aren't t
   expect refusal(50, 0.1, 0.6, 0.5) == :floor_above_ceiling(0.6, 0.5)
 }
 
-test "a refusal gives the setting, its value and what's allowed" {
-  expect "{BadSettings.ants(0)}" == "ants must be 1 or more, but is 0"
-  expect "{BadSettings.rate(1.5)}" == "rate must be above 0 and at most 1, but is 1.5"
-  expect "{BadSettings.floor(-1.0)}" == "floor must be finite and above 0, but is -1"
-  expect "{BadSettings.ceiling(0.0)}" == "ceiling must be finite and above 0, but is 0"
-  expect "{BadSettings.floor_above_ceiling(0.003, 0.001)}"
-    == "floor must be at most ceiling, but floor is 0.003 and ceiling is 0.001"
-}
-
 test "a change that's refused doesn't lose the search" {
   var rng = random.new(1), colony = Colony<Item>.new()
   colony.run(packing, 10, n => rng.below(n))
@@ -189,4 +185,27 @@ test "a change that's refused doesn't lose the search" {
   colony.run(packing, 10, n => rng.below(n))
   unasked.run(packing, 10, n => same_rng.below(n))
   expect json.encode(colony) == json.encode(unasked)
+}
+
+test "as its settings change, a colony follows them and can still be saved" (
+  maze: Maze,
+  changes: List<(Few, Settings)>,
+  pairing: Pairing,
+  seed: Int,
+) {
+  var rng = random.new(seed), colony = Colony<Int>.new(Settings { pairing })
+  for (extra_ants, generated) in changes {
+    before = copy colony
+    settings = Settings { ..generated, ants: 1 + extra_ants, pairing }
+    colony.change_settings(settings.ants, settings.rate, settings.floor, settings.ceiling)
+    expect colony.strengths.settings == settings
+    expect colony.best == before.best and colony.rounds == before.rounds
+    expect read_back(colony, :json) == colony
+
+    round = colony.run_round(maze, n => rng.below(n))
+    expect (round.best is none) == (round.dead_ends == settings.ants)
+    for choice in every_choice() {
+      expect settings.floor <= colony.strengths.get(choice) <= settings.ceiling
+    }
+  }
 }

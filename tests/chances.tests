@@ -1,7 +1,8 @@
-// Searches whose random numbers come from small generators.
-import ant_colony { BadRandomNumber, Colony, Settings }
+// Each offer's chance of being chosen, and the random numbers that a choice takes.
+import ant_colony { Answer, BadRandomNumber, Colony, Settings }
 import random
-import ./helpers/doors { Doors }
+import ./helpers/doors { Doors, aimed_round, colony_of }
+import ./helpers/mazes { Fork, Maze }
 
 fn free_doors(appeals: [F64]) -> Doors { Doors { costs: appeals.map(_ => some(0.0)), appeals } }
 fn equal_doors(count: Size) -> Doors { free_doors(List.filled(count, 1.0)) }
@@ -71,4 +72,54 @@ test "a number that's out of range is refused among 100,000 doors" {
   var colony = lone_ant()
   expect colony.run(equal_doors(100_000), 1, n => n) fails BadRandomNumber { .. }
   expect colony == lone_ant()
+}
+
+test "a piece that has long been passed over can still be chosen" {
+  var colony = Colony<Int>.new(Settings { ants: 1, rate: 1.0, floor: 5e-324 })
+  doors = Doors { costs: [2.0, 1.0] }
+  colony.run(doors, 100, _ => 0)
+  expect colony.best?.cost == 2.0 and colony.rounds == 100
+  colony.run(doors, 1, limit => limit - 1)
+  expect colony.best?.cost == 1.0
+}
+
+test "an offer with no appeal stays a last resort once all have faded to a very low floor" {
+  // Both pieces lead to dead ends, and then both lead to answers.
+  start = Fork { allowed: [(0, 0), (1, 1)], cost: none }
+  closed = Fork { allowed: [], cost: none }
+  open = Fork { allowed: [], cost: 1 }
+  var colony = Colony<Int>.new(Settings { ants: 1, rate: 0.5, floor: 1e-200 })
+  colony.run(Maze { forks: [start, closed, closed] }, 700, _ => 0)
+
+  // These numbers draw the ticket that's under a millionth of the way along.
+  var numbers: List<Int> = [0, 4000, 0, 0]
+  round = colony.run_round(Maze { forks: [start, open, open] }, _ => numbers.remove(0))
+  expect round.best == Answer<Int> { pieces: [1], cost: 1.0 }
+}
+
+test "each of a great many offers can be chosen" {
+  doors = Doors { costs: List.filled_by(1000, door => some(F64(door))) }
+  for door in 0..1000 {
+    var colony = colony_of(1)
+    expect aimed_round(edit colony, doors, [door]).best
+      == Answer<Int> { pieces: [door], cost: F64(door) }
+  }
+}
+
+test "a piece that's offered twice has both chances" {
+  end = Fork { allowed: [], cost: 1 }
+  maze = Maze { forks: [Fork { allowed: [(0, 1), (1, 1), (0, 1)], cost: none }, end, end] }
+  var wins = [0; 2]
+  for part in 0..30 {
+    var colony = colony_of(1)
+    round = colony.run_round(maze, limit => limit * (2 * part + 1) / 60)
+    if round.best is some(answer) { wins[answer.pieces[0]] += 1 }
+  }
+
+  expect wins == [20, 10]
+}
+
+test "a step with a single offer takes no random number" {
+  var colony = colony_of(1)
+  expect colony.run(Doors { costs: [1.0] }, 1, _ => panic("no number is needed")) succeeds
 }
