@@ -1,12 +1,14 @@
 // Polishing the ants' answers. With numbers that are all 0, every ant packs the tent.
 import ant_colony {
-  Answer, BadAnswer, BadRules, Colony, Offer, PolishCount, Round, Rules, Settings,
+  Answer, BadAnswer, BadRules, Colony, Offer, Pairing, PolishCount, Round, Rules, Settings,
 }
 import json
 import random
+import /demo/round_trip { sample_deliveries }
 import ./helpers/camping { Item, Packing, expect_strength, food, new_colony, stove, tent }
 import ./helpers/doors { Aim, Doors, colony_of, numbers_per_draw }
 import ./helpers/mazes { Maze, every_path }
+import ./helpers/trips { numbers_taken }
 
 const packing = Packing {}
 const just_tent = Answer<Item> { pieces: [tent], cost: -60.0 }
@@ -245,4 +247,35 @@ test "in any maze, a polished round is a plain one with a better best" (
       expect json.encode(colony) == json.encode(plain)
     }
   }
+}
+
+type Meddling = nothing | same | cut_short
+
+test "a polisher that never does better leaves the search as it was" {
+  settings = Settings { pairing: each(Pairing.all) }
+  var rng = random.new(2), plain = Colony<Int>.new(settings)
+  taken = numbers_taken(edit plain, edit rng, 30)
+
+  meddling = each(Meddling.all)
+  var same_rng = random.new(2), colony = Colony<Int>.new(settings), also_taken = 0, calls = 0
+  dropped = colony.run_polished(
+    sample_deliveries(),
+    30,
+    n => {
+      also_taken += 1
+      same_rng.below(n)
+    },
+    5,
+    answer => {
+      calls += 1
+      match meddling {
+        :nothing => none
+        :same => answer.pieces
+        :cut_short => copy answer.pieces[..answer.pieces.size - 1]
+      }
+    },
+  )
+
+  expect json.encode(colony) == json.encode(plain) and also_taken == taken
+  expect 30 < calls <= 150 and dropped == if meddling is :cut_short { calls } else { 0 }
 }

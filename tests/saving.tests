@@ -4,10 +4,12 @@ import bytes { Anywhere, Bytes }
 import codec
 import json { Json }
 import random
+import /demo/round_trip { sample_deliveries }
 import ./helpers/camping { Item, Packing, new_colony }
 import ./helpers/doors { Doors }
 import ./helpers/mazes { Maze }
 import ./helpers/saves { Format, open_json, read_back }
+import ./helpers/trips { uncross }
 
 // Resuming a search.
 
@@ -39,6 +41,28 @@ test "a change of settings is saved, and can be made to a colony that was read f
   saved_before.run(Packing {}, 5, _ => 0)
   expect json.encode(saved_after) == json.encode(unbroken)
   expect json.encode(saved_before) == json.encode(unbroken)
+}
+
+test "a polished search that's saved and resumed matches an unbroken one" {
+  rules = sample_deliveries()
+  settings = Settings { ants: 3, pairing: each(Pairing.all) }
+  var rng = random.new(2), unbroken = Colony<Int>.new(settings)
+  expect unbroken.run_polished(rules, 10, n => rng.below(n), 2, trip => uncross(rules.stops, trip))
+    == 0
+
+  var same_rng = random.new(2), resumed = Colony<Int>.new(settings), improved = 0
+  for _ in 0..10 {
+    resumed = read_back(resumed, :json)
+    round = resumed.run_polished_round(
+      rules,
+      n => same_rng.below(n),
+      2,
+      trip => uncross(rules.stops, trip),
+    )
+    if round.is_polished { improved += 1 }
+  }
+
+  expect json.encode(resumed) == json.encode(unbroken) and improved > 0
 }
 
 // Picks three of its pieces, and may repeat one. The cost depends on which, and on their order.

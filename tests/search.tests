@@ -1,7 +1,7 @@
-// Whole searches, on problems whose best answers are known. They use the package as an importer
-// does.
+// Whole searches: that they learn, on problems whose best answers are known, and that they repeat.
 import ant_colony { Colony, Offer, Pairing, Rules, Settings }
 import random
+import /demo/round_trip { sample_deliveries }
 
 // A search may miss the optimum, so this asks that it gets at least three times as close with
 // learning as without.
@@ -132,4 +132,18 @@ test "it learns to avoid dead ends" {
   colony.run(Queens {}, 60, n => rng.below(n))
   expect colony.run_round(Queens {}, n => rng.below(n)).dead_ends <= 2
   expect colony.best?.pieces.size == 8
+}
+
+// Users rely on a seed to repeat a search, so no change to the package may alter these.
+test "a seed finds what it always has" {
+  pairing = each(Pairing.all)
+  trip: List<Int> = match pairing {
+    :in_order => [0, 9, 13, 5, 1, 3, 12, 14, 6, 10, 4, 8, 15, 2, 7, 11, 0]
+    :either_way => [0, 9, 13, 12, 15, 2, 8, 10, 4, 6, 5, 11, 1, 3, 14, 7, 0]
+    :together | :unpaired => [0, 12, 4, 8, 2, 7, 13, 11, 9, 14, 10, 6, 3, 1, 5, 15, 0]
+  }
+
+  var rng = random.new(7), colony = Colony<Int>.new(Settings { ants: 2, pairing })
+  colony.run(sample_deliveries(), 10, n => rng.below(n))
+  expect colony.best?.pieces == trip and rng.below(1_000_000) == 94_421
 }

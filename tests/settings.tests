@@ -5,6 +5,7 @@ import random
 import ./helpers/camping { Item, Packing, expect_strength, food, new_colony, stove, tent }
 import ./helpers/mazes { Few, Maze, every_choice }
 import ./helpers/saves { Format, read_back }
+import ./helpers/trips { numbers_taken }
 
 const packing = Packing {}
 const original = Settings { ants: 20, rate: 0.5, floor: 0.2, ceiling: 1.0, pairing: :unpaired }
@@ -123,6 +124,18 @@ test "the same settings change nothing, even where a learned strength equals the
   expect json.encode(colony) == saved
   colony.change_settings()
   expect json.encode(colony) == saved
+}
+
+test "changing the settings to what they are leaves the search as it was" {
+  settings = Settings { pairing: each(Pairing.all) }
+  var rng = random.new(2), plain = Colony<Int>.new(settings)
+  taken = numbers_taken(edit plain, edit rng, 30)
+
+  var same_rng = random.new(2), colony = Colony<Int>.new(settings)
+  taken_before = numbers_taken(edit colony, edit same_rng, 10)
+  colony.change_settings(settings.ants, settings.rate, settings.floor, settings.ceiling)
+  taken_after = numbers_taken(edit colony, edit same_rng, 20)
+  expect json.encode(colony) == json.encode(plain) and taken_before + taken_after == taken
 }
 
 // Returns why this change is refused, if it is, and expects a refusal to change nothing.
