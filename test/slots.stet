@@ -1,31 +1,11 @@
 // Checks that giving jobs to slots takes about as long whether or not a piece holds its slot. There
 // are as many offers and strengths either way.
-import ant_colony { Colony, Offer, Rules, Settings }
+import ant_colony { Colony, Settings }
 import random
+import /tests/helpers/jobs { Jobs }
 
 const slot_count = 400
 const max_slowdown = 4
-
-// A piece is (slot, job), or else (0, job).
-data Jobs { names_slots: Bool }
-data Plan { slot: Int = 0, jobs_left: List<Int>, distance: Int = 0 }
-
-Jobs is Rules<(Int, Int)> {
-  fn start(self) -> Plan { Plan { jobs_left: List.filled_by(slot_count, job => job) } }
-
-  fn offers(self, plan: Plan) -> List<Offer<(Int, Int)>> {
-    slot = if @names_slots { plan.slot } else { 0 }
-    plan.jobs_left.map(job => Offer<(Int, Int)> { piece: (slot, job) })
-  }
-
-  fn add(self, edit plan: Plan, piece: (Int, Int)) {
-    plan.distance += (plan.slot - piece.1).abs()
-    plan.slot += 1
-    plan.jobs_left.retain(job => job != piece.1)
-  }
-
-  fn cost(self, plan: Plan) -> F64? { F64(plan.distance) }
-}
 
 // Times rounds 1 and 2, and lowers `fastest` wherever they beat it.
 fn time_rounds(jobs: Jobs, edit fastest: [Duration; 2]) {
@@ -41,8 +21,8 @@ fn main() -> u8 {
   // Each gets a few tries, by turns, so that a busy machine doesn't fail the check.
   var named = [24h; 2], unnamed = [24h; 2], code: u8 = 0
   for _ in 0..3 {
-    time_rounds(Jobs { names_slots: true }, edit named)
-    time_rounds(Jobs { names_slots: false }, edit unnamed)
+    time_rounds(Jobs { count: slot_count, names_slots: true }, edit named)
+    time_rounds(Jobs { count: slot_count, names_slots: false }, edit unnamed)
   }
 
   for at in 0..2 {

@@ -35,20 +35,16 @@ fn refusal(packing: Packing) -> BadRules {
 }
 
 test "a best answer with a piece that's no longer offered is refused" {
-  problem = refusal(Packing { max_kilos: 9 })
-  expect problem == :stale_best(:not_offered(2))
-  expect "{problem}"
-    == "the rules disagree with the colony's best answer: its piece at step 2 isn't offered"
+  expect refusal(Packing { max_kilos: 9 }) == :stale_best(:not_offered(2))
 }
 
 test "a best answer that's now unfinished is refused" {
-  problem = refusal(Packing { max_kilos: 16 })
-  expect problem == :stale_best(:unfinished) and "{problem}".contains("unfinished")
+  expect refusal(Packing { max_kilos: 16 }) == :stale_best(:unfinished)
 }
 
 test "a best answer whose cost has changed is refused" {
-  expect "{refusal(Packing { fee: 1.0 })}".contains("from -85 to -84")
-  expect "{refusal(Packing { fee: -1.0 })}".contains("from -85 to -86")
+  expect refusal(Packing { fee: 1.0 }) == :stale_best(:cost_changed(-85.0, -84.0))
+  expect refusal(Packing { fee: -1.0 }) == :stale_best(:cost_changed(-85.0, -86.0))
 
   // This is the nearest cost that a float can hold.
   fee = 64.0 * F64.epsilon()
@@ -56,8 +52,7 @@ test "a best answer whose cost has changed is refused" {
 }
 
 test "a best answer that's now a dead end is refused" {
-  problem = refusal(Packing { is_food_banned: true })
-  expect problem == :stale_best(:dead_end) and "{problem}".contains("dead end")
+  expect refusal(Packing { is_food_banned: true }) == :stale_best(:dead_end)
 }
 
 test "a cost that isn't finite is the fault of the rules, and not of the best answer" {

@@ -182,6 +182,19 @@ test "a polished answer whose cost isn't finite fails the round, which changes n
   expect colony == colony_of(1)
 }
 
+test "a polished answer that fails the round is the last that the polisher is asked for" {
+  doors = Doors { costs: [1.0, F64.infinity(), 2.0] }
+  var colony = Colony<Int>.new(Settings { ants: 2 }), aim = Aim { doors, targets: [0, 2] }
+  var given = List<Int>()
+  before = copy colony
+  expect colony.run_polished_round(doors, limit => aim.below(limit), 2, answer => {
+    given.extend(answer.pieces)
+    [1]
+  }) fails BadRules.cost(_)
+
+  expect given == [0] and colony == before
+}
+
 // Its second door fails with a type that the package uses too.
 data Trap {}
 

@@ -67,6 +67,29 @@ test "a round of dead ends keeps the best, and everything fades" {
   expect every_choice().all(choice => colony.strengths.get(choice) < before.strengths.get(choice))
 }
 
+test "the best answer fades like any other, unless it's a round's best" {
+  doors = Doors { costs: [2.0, 1.0] }
+  var colony = Colony<Int>.new(Settings { rate: 0.5, floor: 0.2 })
+  _ = colony.suggest(doors, [1], 1)
+  colony.run(doors, 1, _ => 0)
+  expect colony.best?.pieces == [1]
+  expect (colony.strengths.get(:piece(1)) - 0.4).abs() < 1e-12
+  expect (colony.strengths.get(:piece(0)) - 0.65).abs() < 1e-12
+}
+
+test "56 rounds of dead ends erase all that the defaults have learned, but keep the best" {
+  doors = Doors { costs: [none, 1.0] }
+  var colony = Colony<Int>.new()
+  _ = colony.suggest(doors, [1], 1000)
+  colony.run(doors, 55, _ => 0)
+  expect colony.strengths.get(:piece(1)).to_fixed(6) == "0.003043"
+  expect colony.strengths.learned.size == 2
+
+  colony.run(doors, 1, _ => 0)
+  expect colony.strengths.get(:piece(1)) == 0.003 and colony.strengths.learned.is_empty()
+  expect colony.best?.pieces == [1]
+}
+
 test "a round that fails changes nothing" {
   var colony = colony_of(2)
   before = copy colony

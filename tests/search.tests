@@ -2,6 +2,7 @@
 import ant_colony { Colony, Offer, Pairing, Rules, Settings }
 import random
 import /demo/round_trip { sample_deliveries }
+import ./helpers/jobs { Jobs }
 
 // A search may miss the optimum, so this asks that it gets at least three times as close with
 // learning as without.
@@ -146,4 +147,21 @@ test "a seed finds what it always has" {
   var rng = random.new(7), colony = Colony<Int>.new(Settings { ants: 2, pairing })
   colony.run(sample_deliveries(), 10, n => rng.below(n))
   expect colony.best?.pieces == trip and rng.below(1_000_000) == 94_421
+}
+
+test "a seed gives jobs to the slots that it always has, when pieces go together" {
+  (names_slots, costs) =
+    each((true, [514.0, 470.0, 560.0, 542.0, 478.0]), (false, [514.0, 478.0, 574.0, 498.0, 506.0]))
+
+  var colony = Colony<(Int, Int)>.new(Settings { ants: 2, rate: 0.5, pairing: :together }), x = 1
+  for cost in costs {
+    round = colony.run_round(Jobs { count: 40, names_slots }, n => {
+      x = x * 48271 % 2147483647
+      x % n
+    })
+
+    expect round.best?.cost == cost
+  }
+
+  expect x == 758111439
 }

@@ -3,6 +3,7 @@ import ant_colony { Answer, BadSettings, Colony, Pairing, Settings }
 import json
 import random
 import ./helpers/camping { Item, Packing, expect_strength, food, new_colony, stove, tent }
+import ./helpers/doors { Doors }
 import ./helpers/mazes { Few, Maze, every_choice }
 import ./helpers/saves { Format, read_back }
 import ./helpers/trips { numbers_taken }
@@ -92,6 +93,17 @@ test "a strength that's outside the new limits moves to the nearer one, and does
 
   colony.change_settings(floor: 0.01, ceiling: 3.0)
   expect_strengths(colony, of_tent, of_others)
+}
+
+test "new limits don't put a new colony's strengths halfway, and don't forget a choice" {
+  var colony = Colony<Int>.new()
+  colony.change_settings(floor: 0.5, ceiling: 10.0)
+  expect (colony.strengths.baseline - 0.5015).abs() < 1e-12 and colony.strengths.learned.is_empty()
+
+  _ = colony.suggest(Doors { costs: [1.0] }, [0], 1)
+  colony.change_settings(floor: 5.0)
+  expect colony.strengths.baseline == 5.0 and colony.strengths.learned.size == 2
+  expect colony.strengths.learned.get(each(:piece(0), :first(0))) == 5.0
 }
 
 test "a choice that new limits leave at the baseline is forgotten once it fades" {

@@ -3,7 +3,7 @@ import ant_colony { Answer, BadAnswer, BadRules, Colony, Pairing, Settings, Sugg
 import json
 import random
 import ./helpers/camping { Item, Packing, expect_strength, food, new_colony, stove, tent }
-import ./helpers/doors { colony_of }
+import ./helpers/doors { Doors, colony_of }
 import ./helpers/mazes { Maze, every_path }
 import ./helpers/quotes { NoQuote, Quote }
 import ./helpers/saves { read_back }
@@ -77,6 +77,17 @@ test "an offer with no appeal counts as offered" {
   brick = Item { name: "brick", kilos: 10, value: 0 }
   var colony = new_colony()
   expect colony.suggest(Packing { items: [tent, brick] }, [brick], 0).is_new_best
+}
+
+test "a negative appeal isn't refused until an ant meets it" {
+  doors = Doors { costs: [2.0, 1.0], appeals: [-1.0, -1.0] }
+  var colony = Colony<Int>.new()
+  expect colony.suggest(doors, [1], 0) == Suggestion { cost: 1.0, is_new_best: true }
+
+  before = copy colony
+  problem = BadRules.appeal(-1.0)
+  expect colony.run_round(doors, _ => 0) fails BadRules(problem)
+  expect colony == before
 }
 
 test "a stale best is refused before the suggestion is looked at" {
