@@ -2,6 +2,7 @@
 // length. One long answer has to take about as long as many short ones with as many offers in all.
 import ant_colony { Colony, Offer, Pairing, Rules, Settings }
 import random
+import ./timing { keeps_pace, time_of }
 
 const short_length = 50
 const long_length = 8000
@@ -26,30 +27,24 @@ Crate is Rules<Int> {
   }
 }
 
-// Times as many searches as it takes for their crates to add up to a long one. It returns the best
-// of a few tries, so that a busy machine doesn't fail the check.
+// Times as many searches as it takes for their crates to add up to a long one.
 fn time_searches(crate: Crate, settings: Settings) -> Duration {
-  var rng = random.new(1), fastest = 24h
-  for _ in 0..5 {
-    started = Clock.monotonic()
+  var rng = random.new(1)
+  time_of(Colony<Int>.new(settings), colony => {
     for _ in 0..long_length / crate.length {
-      var colony = Colony<Int>.new(settings)
+      colony = Colony<Int>.new(settings)
       colony.run(crate, 2, n => rng.below(n))
     }
-
-    fastest = min(fastest, Clock.monotonic() - started)
-  }
-
-  fastest
+  })
 }
 
-fn keeps_pace(settings: Settings, is_dead_end: Bool) -> Bool {
-  short = time_searches(Crate { length: short_length, is_dead_end }, settings)
-  long = time_searches(Crate { length: long_length, is_dead_end }, settings)
-  if long <= short * max_slowdown { return true }
-  kind = if is_dead_end { "dead end" } else { "answer" }
-  Console.print("{settings}: a long {kind} took {long}, and short ones took {short} in all")
-  false
+fn is_in_time(settings: Settings, is_dead_end: Bool) -> Bool {
+  keeps_pace(
+    "{settings}: a long {if is_dead_end { "dead end" } else { "answer" }}",
+    max_slowdown,
+    () => time_searches(Crate { length: long_length, is_dead_end }, settings),
+    () => time_searches(Crate { length: short_length, is_dead_end }, settings),
+  )
 }
 
 // At a rate of 1, the first round takes each strength to a limit, and the second has to weigh it.
@@ -65,7 +60,7 @@ fn main() -> u8 {
   for limit in limits {
     for pairing in Pairing.all {
       for is_dead_end in [false, true] {
-        if not keeps_pace(Settings { ..limit, ants: 1, pairing }, is_dead_end) { code = 1 }
+        if not is_in_time(Settings { ..limit, ants: 1, pairing }, is_dead_end) { code = 1 }
       }
     }
   }

@@ -3,6 +3,7 @@
 // the strengths do.
 import ant_colony { Colony, Offer, Pairing, Rules, Settings }
 import random
+import ./timing { keeps_pace, time_of }
 
 // They should take about as long. Going over all the chosen pieces for each offer takes from 10 to
 // several hundred times as long.
@@ -51,36 +52,27 @@ Problem is Rules<(Int, Int)> {
   fn cost(self, _progress: Progress) -> F64? { 0.0 }
 }
 
-// Times some work on a copy of the colony.
-fn time_of<E>(colony: Colony<(Int, Int)>, work: fn(edit Colony<(Int, Int)>) fails E) -> Duration
-    fails E {
-  var tried = copy colony
-  started = Clock.monotonic()
-  work(edit tried)
-  Clock.monotonic() - started
+fn time_round(colony: Colony<(Int, Int)>, problem: Problem) -> Duration {
+  var rng = random.new(2)
+  time_of(colony, tried => tried.run(problem, 1, n => rng.below(n)))
 }
 
-fn keeps_pace(problem: Problem, pairing: Pairing) -> Bool {
+fn is_in_time(problem: Problem, pairing: Pairing) -> Bool {
   var rng = random.new(1), colony = Colony<(Int, Int)>.new(Settings { ants: 5, pairing })
   unpaired = Colony<(Int, Int)>.new(Settings { ants: 5, pairing: :unpaired })
   for round in 1..=2 {
     before = copy colony
     colony.run(problem, 1, n => rng.below(n))
     best = colony.best else panic("there are no dead ends")
-    expected = time_of(unpaired, tried => tried.run(problem, 1, n => rng.below(n)))
-      + time_of(colony, tried => { _ = tried.suggest(problem, best.pieces, 1) })
+    is_quick = keeps_pace(
+      "{problem.stretches}, {pairing}: round {round}",
+      max_slowdown,
+      () => time_round(before, problem),
+      () => time_round(unpaired, problem)
+        + time_of(colony, tried => { _ = tried.suggest(problem, best.pieces, 1) }),
+    )
 
-    // It gets several tries, so that a busy machine doesn't fail the check.
-    var fastest = 24h
-    for _ in 0..10 {
-      fastest = min(fastest, time_of(before, tried => tried.run(problem, 1, n => rng.below(n))))
-      if fastest <= expected * max_slowdown { break }
-    }
-
-    if fastest > expected * max_slowdown {
-      Console.print("{problem.stretches}, {pairing}: round {round} took {fastest}, not {expected}")
-      return false
-    }
+    if not is_quick { return false }
   }
 
   true
@@ -92,7 +84,7 @@ fn main() -> u8 {
     for second in Stretch.all {
       problem = Problem { stretches: if first == second { [first] } else { [first, second] } }
       for pairing in Pairing.all {
-        if not keeps_pace(problem, pairing) { code = 1 }
+        if not is_in_time(problem, pairing) { code = 1 }
       }
     }
   }
