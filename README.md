@@ -8,7 +8,7 @@ Add it with `stet add DIR me/ant_colony`, where DIR is this folder. This program
 
 ```stet
 import random
-import me/ant_colony { BadAnswer, BadRules, Colony, Offer, Rules, Settings }
+import me/ant_colony { Colony, Offer, Rules, Settings }
 
 data Item { name: Text, kilos: Int, value: Int }
 data Packing { items: List<Item>, max_kilos: Int, fee: Int = 0 }
@@ -43,6 +43,13 @@ fn Packing.describe(self, bag: [Int]) -> Text {
   "{bag.map(at => @items[at].name).sorted().join(" and ")}: {@worth(bag)}"
 }
 
+// Searches for 50 rounds. The order of a bag's items doesn't matter, so no pairings are learned.
+fn pack(packing: Packing) -> Colony<Int> {
+  var rng = random.new(1), colony = Colony<Int>.new(Settings { pairing: :unpaired })
+  colony.run(packing, 50, n => rng.below(n))
+  colony
+}
+
 fn main() {
   packing = Packing {
     items: [
@@ -53,9 +60,7 @@ fn main() {
     max_kilos: 10,
   }
 
-  var rng = random.new(1), colony = Colony<Int>.new(Settings { pairing: :unpaired })
-  colony.run(packing, 50, n => rng.below(n))
-  if colony.best is some(best) { Console.print(packing.describe(best.pieces)) }
+  if pack(packing).best is some(best) { Console.print(packing.describe(best.pieces)) }
 }
 ```
 It prints `food and stove: 85`. Your own items can have any weights and values from 0 up, and each one that's listed is packed once at most. demo/main.stet plans a round trip, shows its progress, saves and resumes the search, and prints what was learned.
@@ -119,7 +124,8 @@ If you ran `stet accept` on a type that holds a colony while those six fields st
 ## Changing settings
 Between rounds, `change_settings` changes any of `ants`, `rate`, `floor` and `ceiling`, up or down. Those that you don't name stay as they are, and the pairing can't be changed. Add this to the end of the bag's `main`:
 
-```stet
+```stet in-main
+  var rng = random.new(2), colony = pack(packing)
   colony.change_settings(floor: 0.0001)
   colony.change_settings(ants: 100, rate: 0.2)
   colony.run(packing, 50, n => rng.below(n))
@@ -147,7 +153,8 @@ A change that's out of range fails with `BadSettings`, and changes nothing, not 
 
 Add this to the end of the bag's `main`:
 
-```stet
+```stet in-main
+  var colony = pack(packing)
   colony.change_settings(ceiling: 0.001) catch problem { Console.print("{problem}") }
 ```
 It prints `floor must be at most ceiling, but floor is 0.003 and ceiling is 0.001`.
@@ -170,10 +177,9 @@ A cost that isn't finite is `BadRules.cost`, and if your `cost` fails, you get i
 ## Polishing
 A polisher is your own way to improve an answer, such as uncrossing a trip's roads. It gets an answer, with its `pieces` and `cost`, and returns a list of pieces to try, or none. Add this to the end of the bag's `main`:
 
-```stet
-  // Start again with one ant, which packs the tent with this seed.
-  rng = random.new(2)
-  colony = Colony<Int>.new(Settings { ants: 1, pairing: :unpaired })
+```stet in-main
+  // This colony has one ant, which packs the tent with this seed.
+  var rng = random.new(2), colony = Colony<Int>.new(Settings { ants: 1, pairing: :unpaired })
 
   // The count is 3, and the polisher tries packing whatever was left behind.
   round = colony.run_polished_round(packing, n => rng.below(n), 3, answer => {
@@ -209,42 +215,51 @@ Each round or suggestion first builds the best answer again, if there is one, wh
 
 So a cost that's noisy, such as a timing, is refused even if your rules haven't changed. Running 0 rounds checks nothing. Add this to the end of the bag's `main`:
 
-```stet
+```stet in-main
+  var rng = random.new(2), colony = pack(packing)
   lighter = Packing { ..packing, max_kilos: 9 }
-  colony.run(lighter, 1, n => rng.below(n)) catch BadRules.stale_best(how) {
+  colony.run(lighter, 1, n => rng.below(n)) catch ant_colony.BadRules.stale_best(how) {
     Console.print("The old best won't do: {how}")
   }
 ```
 It prints `The old best won't do: its piece at step 2 isn't offered`.
 
 ### Going on
-**Whenever your rules change, restart the colony, and raise its floor to a tenth of its ceiling,** if it's lower than that. Do it under any pairing, and even if no round is refused, as when there's just a new piece. `restarted()` keeps every strength, and the higher floor gives faded choices a fair chance again. Add this to the end of the bag's `main`:
+**Whenever your rules change, restart the colony, and raise its floor to a tenth of its ceiling,** if it's lower than that. Do it under any pairing, and even if no round is refused, as when there's just a new piece. `restarted()` keeps every strength, and the higher floor gives faded choices a fair chance again. Add this function to the bag's file:
 
 ```stet
+// Goes on searching under rules that have changed.
+fn go_on(edit colony: Colony<Int>, changed: Packing, edit rng: random.Rng) {
+  colony = colony.restarted()
+  colony.change_settings(floor: colony.strengths.settings.ceiling / 10.0)
+  colony.run(changed, 500, n => rng.below(n))
+}
+```
+Then add this to the end of its `main`:
+
+```stet in-main
   // This colony has the default settings, and settles on the food and the stove.
-  colony = Colony<Int>.new()
+  var rng = random.new(2), colony = Colony<Int>.new()
   colony.run(packing, 100, n => rng.below(n))
 
   smaller = Packing { ..packing, max_kilos: 9 }
-  colony = colony.restarted()
-  colony.change_settings(floor: colony.strengths.settings.ceiling / 10.0)
-  colony.run(smaller, 500, n => rng.below(n))
-
+  go_on(edit colony, smaller, edit rng)
   if colony.best is some(best) { Console.print(smaller.describe(best.pieces)) }
 ```
 It prints `tent: 60`. With the floor left as it was, only 8 seeds in 100 find the tent.
 
 There's a limit to this. A settled colony hardly tries new pieces, or those that it has learned to avoid. A higher floor helps, but it still leans toward its old answer, so a new colony may do better. On a large problem, lower the floor again once the search has had some rounds to look around.
 
-To carry the old best over, suggest its pieces to the restarted colony. If the new rules allow it, it's the best again, at its new cost. Add this to the end of the bag's `main`, in place of the last example:
+To carry the old best over, suggest its pieces to the restarted colony. If the new rules allow it, it's the best again, at its new cost. Add this to the end of the bag's `main`:
 
-```stet
+```stet in-main
+  var rng = random.new(2), colony = pack(packing)
   dearer = Packing { ..packing, fee: 1 }
   old_best = colony.best
   colony = colony.restarted()
   colony.change_settings(floor: colony.strengths.settings.ceiling / 10.0)
   if old_best is some(answer) {
-    _ = colony.suggest(dearer, answer.pieces, 0) catch BadAnswer(why) {
+    _ = colony.suggest(dearer, answer.pieces, 0) catch ant_colony.BadAnswer(why) {
       Console.print("Going on without it: {why}")
     }
   }
