@@ -8,32 +8,37 @@ pub module
 import bytes { Bytes }
 import json { Json }
 import ./ant
+import ./learning { strength_after, strength_after_rounds }
 import ./lottery
-import ./rules as problem
-import ./settings as tuning
+import ./rules { allows, check_best, is_valid_answer, judge }
+import ./saved_settings
+import ./settings
 import ./shortlist { Shortlist }
-import ./strengths as learning
+import ./strengths { makes_choice }
 import ./tallies
 
-pub trait Rules<Piece> = problem.Rules<Piece>
-pub type Offer<Piece> = problem.Offer<Piece>
-pub type Answer<Piece> = problem.Answer<Piece>
-pub type BadRules = problem.BadRules
-pub type Disagreement = problem.Disagreement
-pub type BadAnswer = problem.BadAnswer
+pub trait Rules<Piece> = rules.Rules<Piece>
+pub type Offer<Piece> = rules.Offer<Piece>
+pub type Answer<Piece> = rules.Answer<Piece>
+pub type BadRules = rules.BadRules
+pub type Disagreement = rules.Disagreement
+pub type BadAnswer = rules.BadAnswer
 pub type BadRandomNumber = lottery.BadRandomNumber
 
-pub type Settings = tuning.Settings
-pub type WholeSettings = tuning.WholeSettings
-pub type BadSettings = tuning.BadSettings
-pub type Pairing = tuning.Pairing
-pub type AntCount = tuning.AntCount
+pub type Settings = settings.Settings
+pub type BadSettings = settings.BadSettings
+pub type Pairing = settings.Pairing
+pub type AntCount = settings.AntCount
 pub type PolishCount = shortlist.PolishCount
-pub type Rate = tuning.Rate
-pub type Strength = tuning.Strength
+pub type Rate = settings.Rate
+pub type Strength = settings.Strength
 
-pub type Choice<Piece> = learning.Choice<Piece>
-pub type Strengths<Piece: Key + Copy + Owned> = learning.Strengths<Piece>
+pub type Choice<Piece> = strengths.Choice<Piece>
+pub type Strengths<Piece: Key + Copy + Owned> = strengths.Strengths<Piece>
+
+// Use it as `Settings`. It's only listed because the public field `strengths.settings` has this
+// type.
+pub type WholeSettings = saved_settings.WholeSettings
 
 // The whole state of a search, apart from its random numbers.
 pub type Colony<Piece: Key + Copy + Owned> {
@@ -155,13 +160,11 @@ pub fn Colony.suggest<Piece: Key + Copy + Owned, R: Rules<Piece>>(
 
   // It's accepted just when the rules agree with the old best and allow the pieces.
   claim if succeeds {
-    is_valid(rules, old @best) and problem.allows(rules, pieces, result.cost)
+    is_valid(rules, old @best) and allows(rules, pieces, result.cost)
   }
 
   claim if fails and is_valid(rules, old @best) {
-    every cost: F64 {
-      not (cost.is_finite() and problem.allows(rules, pieces, cost))
-    }
+    every cost: F64 { not (cost.is_finite() and allows(rules, pieces, cost)) }
   }
 
   // It becomes the best just when it's cheaper, or there was none.
@@ -182,15 +185,19 @@ pub fn Colony.suggest<Piece: Key + Copy + Owned, R: Rules<Piece>>(
   // Each lesson moves each strength by just what a round would.
   claim if succeeds {
     every choice: Choice<Piece> {
-      is_made = learning.makes_choice(pieces, @strengths.settings.pairing, choice)
-      @strengths.get(choice)
-        == @strengths.settings.strength_after_rounds((old @strengths).get(choice), is_made, lessons)
+      is_made = makes_choice(pieces, @strengths.settings.pairing, choice)
+      @strengths.get(choice) == strength_after_rounds(
+        @strengths.settings,
+        (old @strengths).get(choice),
+        is_made,
+        lessons,
+      )
     }
   }
 
-  if @best is some(best) { problem.check_best(rules, best) }
+  if @best is some(best) { check_best(rules, best) }
 
-  answer = match problem.judge(rules, pieces) {
+  answer = match judge(rules, pieces) {
     :allowed(cost) => Answer<Piece> { pieces, cost }
     :refused(flaw) => fail flaw
   }
@@ -295,7 +302,7 @@ pub fn Colony.run_round<Piece: Key + Copy + Owned, R: Rules<Piece>, E>(
   claim if succeeds {
     every choice: Choice<Piece> {
       if result.best is some(winner)
-          and learning.makes_choice(winner.pieces, @strengths.settings.pairing, choice) {
+          and makes_choice(winner.pieces, @strengths.settings.pairing, choice) {
         @strengths.get(choice) >= (old @strengths).get(choice)
       } else {
         @strengths.get(choice) <= (old @strengths).get(choice)
@@ -307,9 +314,9 @@ pub fn Colony.run_round<Piece: Key + Copy + Owned, R: Rules<Piece>, E>(
   claim if succeeds {
     every choice: Choice<Piece> {
       is_in_best = result.best is some(winner)
-        and learning.makes_choice(winner.pieces, @strengths.settings.pairing, choice)
+        and makes_choice(winner.pieces, @strengths.settings.pairing, choice)
       @strengths.get(choice)
-        == @strengths.settings.strength_after((old @strengths).get(choice), is_in_best)
+        == strength_after(@strengths.settings, (old @strengths).get(choice), is_in_best)
     }
   }
 
@@ -395,7 +402,7 @@ pub fn Colony.run_polished_round<Piece: Key + Copy + Owned, R: Rules<Piece>, E>(
   // The polisher waits for all the ants, never gets a dead end, and its failure isn't hidden.
   claim before polish<Piece>(answer) {
     ant.build<Piece, R>.calls.size == (old @strengths).settings.ants
-      and problem.is_valid_answer(rules, answer)
+      and is_valid_answer(rules, answer)
   }
 
   claim polish<Piece>.calls.size <= count
@@ -432,16 +439,16 @@ pub fn Colony.run_polished_round<Piece: Key + Copy + Owned, R: Rules<Piece>, E>(
   claim if succeeds {
     every choice: Choice<Piece> {
       is_in_best = result.best is some(winner)
-        and learning.makes_choice(winner.pieces, @strengths.settings.pairing, choice)
+        and makes_choice(winner.pieces, @strengths.settings.pairing, choice)
       @strengths.get(choice)
-        == @strengths.settings.strength_after((old @strengths).get(choice), is_in_best)
+        == strength_after(@strengths.settings, (old @strengths).get(choice), is_in_best)
     }
   }
 
   var candidates = Shortlist<Piece>.new(count)
   var round = @send_ants(rules, random_below, answer => {
     invariant candidates.count == count
-    invariant every kept in candidates.answers { problem.is_valid_answer(rules, kept) }
+    invariant every kept in candidates.answers { is_valid_answer(rules, kept) }
 
     candidates.add(answer)
   })
@@ -451,7 +458,7 @@ pub fn Colony.run_polished_round<Piece: Key + Copy + Owned, R: Rules<Piece>, E>(
     invariant is_no_worse_than_polished(rules, round.best)
 
     pieces = polish(answer, polisher) else continue
-    match problem.judge(rules, pieces) {
+    match judge(rules, pieces) {
       :allowed(cost) => {
         polished = Answer { pieces, cost }
         if beats(polished, round.best) {
@@ -482,7 +489,7 @@ fn Colony.send_ants<Piece: Key + Copy + Owned, R: Rules<Piece>, E>(
   random_below: fn(Int) -> Int fails E,
   on_answer: fn(Answer<Piece>),
 ) -> Round<Piece> fails BadRules | BadRandomNumber | R.Failure | E {
-  if @best is some(best) { problem.check_best(rules, best) }
+  if @best is some(best) { check_best(rules, best) }
 
   partners = tallies.partners_in(@strengths)
   var round = Round<Piece> {}
@@ -527,7 +534,7 @@ spec fn is_no_worse_than_polished<Piece: Key, R: Rules<Piece>>(
 ) -> Bool {
   every polish<Piece> returned reply {
     every cost: F64 {
-      if reply is some(pieces) and cost.is_finite() and problem.allows(rules, pieces, cost) {
+      if reply is some(pieces) and cost.is_finite() and allows(rules, pieces, cost) {
         best is some(answer) and answer.cost <= cost
       }
     }
@@ -535,5 +542,5 @@ spec fn is_no_worse_than_polished<Piece: Key, R: Rules<Piece>>(
 }
 
 internal spec fn is_valid<Piece: Key, R: Rules<Piece>>(rules: R, best: Answer<Piece>?) -> Bool {
-  if best is some(answer) { problem.is_valid_answer(rules, answer) } else { true }
+  if best is some(answer) { is_valid_answer(rules, answer) } else { true }
 }

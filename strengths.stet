@@ -1,7 +1,9 @@
 // What a colony has learned: a strength for each choice that an answer can make.
 import bytes { Bytes }
 import json { Json }
-import ./settings { Pairing, Settings, WholeSettings }
+import ./learning
+import ./saved_settings { WholeSettings }
+import ./settings { Pairing, Settings }
 
 pub type Choice<Piece> =
   // The piece is somewhere in the answer.
@@ -28,7 +30,7 @@ pub Strengths<Piece: Json> is Json
 pub Strengths<Piece: Bytes<For>> is Bytes
 
 internal fn Strengths.new(settings: Settings) -> Strengths<Piece> {
-  Strengths { settings, baseline: settings.starting_strength(), learned: Map() }
+  Strengths { settings, baseline: learning.starting_strength(settings), learned: Map() }
 }
 
 pub fn Strengths.get(self, choice: Choice<Piece>) -> F64 {
@@ -65,11 +67,11 @@ internal fn Strengths.learn_from(edit self, pieces: [Piece]) {
 
   claim every choice: Choice<Piece> {
     is_made = makes_choice(pieces, @settings.pairing, choice)
-    @get(choice) == @settings.strength_after((old self).get(choice), is_made)
+    @get(choice) == learning.strength_after(@settings, (old self).get(choice), is_made)
   }
 
   chosen = choices_in(pieces, @settings.pairing)
-  baseline = @settings.faded(@baseline)
+  baseline = learning.faded(@settings, @baseline)
   var learned = Map<Choice<Piece>, F64>()
 
   // A choice that has faded to the baseline is forgotten, so a long search doesn't keep growing.
@@ -79,11 +81,11 @@ internal fn Strengths.learn_from(edit self, pieces: [Piece]) {
       if _rest.has(other) {
         not learned.has(other)
       } else {
-        (learned.get(other) else baseline) == @settings.strength_after(@get(other), false)
+        (learned.get(other) else baseline) == learning.strength_after(@settings, @get(other), false)
       }
     }
 
-    faded = @settings.faded(strength)
+    faded = learning.faded(@settings, strength)
     if faded > baseline { learned[choice] = faded }
   }
 
@@ -99,10 +101,10 @@ internal fn Strengths.learn_from(edit self, pieces: [Piece]) {
 
     invariant every other: Choice<Piece> {
       (learned.get(other) else baseline)
-        == @settings.strength_after(@get(other), chosen[..done].has(other))
+        == learning.strength_after(@settings, @get(other), chosen[..done].has(other))
     }
 
-    learned[choice] = @settings.reinforced(@get(choice))
+    learned[choice] = learning.reinforced(@settings, @get(choice))
   }
 
   @baseline = baseline
