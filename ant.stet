@@ -1,19 +1,17 @@
 // One ant, which builds one answer.
 import ./lottery { BadRandomNumber }
+import ./pairing_sums { IndexedStrengths, Ledger, PairingSum }
 import ./rules {
   Answer, BadRules, Offer, Rules, is_dead_end, is_valid_answer, partial_after, were_offered,
 }
 import ./strengths { Strengths, choice_after }
-import ./tallies { Partners, Tallies }
 
-type Ant<Piece: Key + Copy + Owned> { chosen: List<Piece> = [], tallies: Tallies = Tallies.new() }
+type Ant<Piece: Key + Copy + Owned> { chosen: List<Piece> = [], ledger: Ledger = Ledger.new() }
 
-// Builds an answer, or returns none if it reaches a dead end. `partners` has to be made from
-// `strengths`.
+// Builds an answer, or returns none if it reaches a dead end.
 pub fn build<Piece: Key + Copy + Owned, R: Rules<Piece>, E>(
   rules: R,
-  strengths: Strengths<Piece>,
-  partners: Partners<Piece>,
+  indexed: IndexedStrengths<Piece>,
   random_below: fn(Int) -> Int fails E,
 ) -> Answer<Piece>? fails BadRules | BadRandomNumber | R.Failure | E {
   claim if succeeds and result is some(answer) { is_valid_answer(rules, answer) }
@@ -37,7 +35,7 @@ pub fn build<Piece: Key + Copy + Owned, R: Rules<Piece>, E>(
 
     offers = rules.offers(partial)
     if offers.is_empty() { break }
-    piece = ant.choose(offers, strengths, partners, random_below)
+    piece = ant.choose(offers, indexed, random_below)
     rules.add(edit partial, piece)
     ant.chosen.push(piece)
   }
@@ -51,23 +49,18 @@ pub fn build<Piece: Key + Copy + Owned, R: Rules<Piece>, E>(
 fn Ant.choose<Piece: Key + Copy + Owned, E>(
   edit self,
   offers: [Offer<Piece>],
-  strengths: Strengths<Piece>,
-  partners: Partners<Piece>,
+  indexed: IndexedStrengths<Piece>,
   random_below: fn(Int) -> Int fails E,
 ) -> Piece fails BadRules | BadRandomNumber | E {
   require offers.size > 0
 
-  offers[lottery.draw(@weigh(offers, strengths, partners), random_below)].piece
+  offers[lottery.draw(@weigh(offers, indexed), random_below)].piece
 }
 
 // An offer's weight is its appeal, times its piece's strength, times the strength of its pairing
 // with what has been chosen. Each is scaled to at most 1, so that the product can't overflow.
-fn Ant.weigh(
-  edit self,
-  offers: [Offer<Piece>],
-  strengths: Strengths<Piece>,
-  partners: Partners<Piece>,
-) -> List<F64> fails BadRules {
+fn Ant.weigh(edit self, offers: [Offer<Piece>], indexed: IndexedStrengths<Piece>) -> List<F64>
+    fails BadRules {
   claim fails == offers.any(offer => not (offer.appeal >= 0.0))
   claim if succeeds { result.size == offers.size }
 
@@ -78,13 +71,8 @@ fn Ant.weigh(
   }
 
   weights = offers.map(offer => {
-    alone = strengths.scaled(:piece(offer.piece))
-    paired = match strengths.settings.pairing {
-      :in_order | :either_way => strengths.scaled(choice_after(@chosen, offer.piece))
-      :together => @tallies.tally(offer.piece, @chosen, strengths, partners).scaled_mean(strengths)
-      :unpaired => 1.0
-    }
-
+    alone = indexed.strengths.scaled(:piece(offer.piece))
+    paired = @bond_with(offer.piece, indexed).scaled(indexed.strengths)
     lottery.share_of(offer.appeal, top_appeal) * alone * paired
   })
 
@@ -92,7 +80,7 @@ fn Ant.weigh(
 
   // Under a very low floor, the products can all underflow and lose their proportions. Logarithms
   // are slower, but keep them.
-  logs = offers.map(offer => @log_weight(offer, top_appeal, strengths, partners))
+  logs = offers.map(offer => @log_weight(offer, top_appeal, indexed))
   top_log = logs.max_by(log => log) else return []
   logs.map(log => (log - top_log).exp())
 }
@@ -105,19 +93,42 @@ fn Ant.log_weight(
   edit self,
   offer: Offer<Piece>,
   top_appeal: F64,
-  strengths: Strengths<Piece>,
-  partners: Partners<Piece>,
+  indexed: IndexedStrengths<Piece>,
 ) -> F64 {
   appeal = if offer.appeal == top_appeal { 0.0 } else { offer.appeal.ln() - top_appeal.ln() }
-  alone = strengths.get(:piece(offer.piece)).ln()
-  paired = match strengths.settings.pairing {
-    :in_order | :either_way => strengths.get(choice_after(@chosen, offer.piece)).ln()
-    :together =>
-      @tallies.tally(offer.piece, @chosen, strengths, partners).log_scaled_mean(strengths)
-    :unpaired => 0.0
-  }
-
+  alone = indexed.strengths.get(:piece(offer.piece)).ln()
+  paired = @bond_with(offer.piece, indexed).log(indexed.strengths)
   appeal + alone + paired
+}
+
+// How strongly a piece is paired with what has been chosen: by one strength, by the mean of
+// several, or not at all.
+type Bond = single(F64) | mean(PairingSum) | absent
+
+fn Ant.bond_with(edit self, piece: Piece, indexed: IndexedStrengths<Piece>) -> Bond {
+  match indexed.strengths.settings.pairing {
+    :in_order | :either_way => :single(indexed.strengths.get(choice_after(@chosen, piece)))
+    :together => :mean(@ledger.update_sum(piece, @chosen, indexed))
+    :unpaired => :absent
+  }
+}
+
+// Its strength as a share of the ceiling.
+fn Bond.scaled<Piece: Key + Copy + Owned>(self, strengths: Strengths<Piece>) -> F64 {
+  match self {
+    :single(strength) => strength / strengths.settings.ceiling
+    :mean(sum) => sum.scaled_mean(strengths)
+    :absent => 1.0
+  }
+}
+
+// The logarithm of its strength, apart from a factor that all of a step's offers share.
+fn Bond.log<Piece: Key + Copy + Owned>(self, strengths: Strengths<Piece>) -> F64 {
+  match self {
+    :single(strength) => strength.ln()
+    :mean(sum) => sum.log_scaled_mean(strengths)
+    :absent => 0.0
+  }
 }
 
 // The pieces that `choose` has returned so far, in order.
@@ -130,8 +141,7 @@ spec fn winners<Piece: Key + Copy + Owned>() -> [Piece] {
 pub fn can_choose<Piece: Key + Copy + Owned>(
   ant: Ant<Piece>,
   offers: [Offer<Piece>],
-  strengths: Strengths<Piece>,
-  partners: Partners<Piece>,
+  indexed: IndexedStrengths<Piece>,
   wanted: Int,
 ) -> Bool fails BadRules | BadRandomNumber {
   require 0 <= wanted < offers.size
@@ -140,7 +150,7 @@ pub fn can_choose<Piece: Key + Copy + Owned>(
   claim succeeds and result
 
   var scout = copy ant, chooser = copy ant
-  var script = lottery.Script.to_win(scout.weigh(offers, strengths, partners), wanted)
-  piece = chooser.choose(offers, strengths, partners, limit => script.next_below(limit))
+  var script = lottery.Script.to_win(scout.weigh(offers, indexed), wanted)
+  piece = chooser.choose(offers, indexed, limit => script.next_below(limit))
   piece == offers[wanted].piece
 }

@@ -1,7 +1,6 @@
 import random
 import ./settings { Pairing, Settings }
 import ./strengths { Choice }
-import ./tallies { partners_in }
 
 // Spells a word of three letters, with no letter twice in a row. It has to end in "c".
 data Spelling { appeal: F64 = 1.0, price: F64 = 1.0 }
@@ -22,37 +21,37 @@ Spelling is Rules<Text> {
   }
 }
 
-fn untaught() -> Strengths<Text> { Strengths.new(Settings {}) }
+// Sends out one ant that has learned nothing.
+fn spell(spelling: Spelling, random_below: fn(Int) -> Int) -> Answer<Text>? {
+  strengths = Strengths<Text>.new(Settings {})
+  build(spelling, IndexedStrengths.new(strengths), random_below)
+}
 
 test "ants build every answer that the rules allow, and no other" {
   var rng = random.new(1), words = Set<Text>()
   for _ in 0..200 {
-    if build(Spelling {}, untaught(), partners_in(untaught()), n => rng.below(n)) is some(answer) {
-      words.add(answer.pieces.join(""))
-    }
+    if spell(Spelling {}, n => rng.below(n)) is some(answer) { words.add(answer.pieces.join("")) }
   }
 
   expect words.keys().sorted() == ["abc", "bac", "cac", "cbc"]
 }
 
-test "a dead end isn't an answer" {
-  expect build(Spelling {}, untaught(), partners_in(untaught()), _ => 0) is none
-}
+test "a dead end isn't an answer" { expect spell(Spelling {}, _ => 0) is none }
 
 test "any appeal from 0 to infinity will do" {
   spelling = Spelling { appeal: each(0.0, 5e-324, 1e308, F64.infinity()), price: -2.0 }
-  answer = build(spelling, untaught(), partners_in(untaught()), n => n - 1)
+  answer = spell(spelling, n => n - 1)
   expect answer == Answer<Text> { pieces: ["c", "b", "c"], cost: -2.0 }
 }
 
 test "an appeal that's negative or not a number is refused" {
   spelling = Spelling { appeal: each(-1.0, F64.nan()) }
-  expect build(spelling, untaught(), partners_in(untaught()), _ => 0) fails BadRules.appeal(_)
+  expect spell(spelling, _ => 0) fails BadRules.appeal(_)
 }
 
 test "a cost that isn't finite is refused" {
   spelling = Spelling { price: each(F64.nan(), F64.infinity(), -F64.infinity()) }
-  expect build(spelling, untaught(), partners_in(untaught()), n => n - 1) fails BadRules.cost(_)
+  expect spell(spelling, n => n - 1) fails BadRules.cost(_)
 }
 
 // The choices in this answer are at 3/4 of the ceiling, and all others are at 1/4.
@@ -64,7 +63,7 @@ fn taught(pairing: Pairing, answer: [Int]) -> Strengths<Int> {
 
 fn weigh(offers: [Offer<Int>], chosen: [Int], strengths: Strengths<Int>) -> List<F64> {
   var ant = Ant<Int> { chosen }
-  ant.weigh(offers, strengths, partners_in(strengths))
+  ant.weigh(offers, IndexedStrengths.new(strengths))
 }
 
 test "a weight is the product of the appeal and both strengths" {
@@ -76,16 +75,15 @@ test "a weight is the product of the appeal and both strengths" {
 
 test "pieces that go together are weighed by their mean pairing with all that were chosen" {
   strengths = taught(:together, [1, 2, 3])
-  partners = partners_in(strengths)
+  indexed = IndexedStrengths.new(strengths)
   var ant = Ant<Int> {}
-  expect ant.weigh([Offer { piece: 1 }], strengths, partners) == [0.75]
+  expect ant.weigh([Offer { piece: 1 }], indexed) == [0.75]
   ant.chosen.push(3)
-  expect ant.weigh([Offer { piece: 1 }], strengths, partners) == [0.75 * 0.75]
+  expect ant.weigh([Offer { piece: 1 }], indexed) == [0.75 * 0.75]
 
   // The piece isn't offered for a while, and is then offered twice.
   ant.chosen.extend([7, 2, 8])
-  expect ant.weigh([Offer { piece: 1 }, Offer { piece: 1 }], strengths, partners)
-    == [0.75 * 0.5, 0.75 * 0.5]
+  expect ant.weigh([Offer { piece: 1 }, Offer { piece: 1 }], indexed) == [0.75 * 0.5, 0.75 * 0.5]
 }
 
 test "a piece that holds its slot is weighed by its pairings with the earlier slots" {
@@ -93,9 +91,9 @@ test "a piece that holds its slot is weighed by its pairings with the earlier sl
   var strengths = Strengths<(Int, Int)>.new(settings)
   strengths.learn_from([(0, 0), (1, 1), (2, 2), (3, 3)])
 
-  partners = partners_in(strengths)
+  indexed = IndexedStrengths.new(strengths)
   var ant = Ant<(Int, Int)> { chosen: [(0, 0), (1, 3)] }
-  weights = ant.weigh([Offer { piece: (2, 1) }, Offer { piece: (2, 2) }], strengths, partners)
+  weights = ant.weigh([Offer { piece: (2, 1) }, Offer { piece: (2, 2) }], indexed)
   expect (weights[0] / (weights[0] + weights[1]) - 9.0 / 53.0).abs() < 1e-12
 }
 
@@ -104,10 +102,10 @@ test "a long answer is weighed in good time once all have faded to a very low fl
   var strengths = Strengths<Int>.new(Settings { rate: 1.0, floor: 1e-200, pairing: :together })
   strengths.learn_from([])
   offers = [Offer { piece: 0 }, Offer { piece: 1, appeal: 0.5 }]
-  partners = partners_in(strengths)
+  indexed = IndexedStrengths.new(strengths)
   var ant = Ant<Int> {}
   for at in 0..100_000 {
-    weights = ant.weigh(offers, strengths, partners)
+    weights = ant.weigh(offers, indexed)
     expect (weights[1] / weights[0] - 0.5).abs() < 1e-10
     ant.chosen.push(at % 2)
   }
@@ -142,11 +140,11 @@ test "an offer's chance is in proportion to its appeal and strengths, whatever t
   var strengths = Strengths<Int>.new(Settings { ..limits, pairing: each(Pairing.all) })
   for answer in answers { strengths.learn_from(answer.map(piece => Int(piece))) }
 
-  partners = partners_in(strengths)
+  indexed = IndexedStrengths.new(strengths)
   var ant = Ant<Int> {}
   for step in steps {
     offers = step.offers.map(((piece, appeal)) => Offer<Int> { piece, appeal })
-    weights = ant.weigh(offers, strengths, partners)
+    weights = ant.weigh(offers, indexed)
     logs = offers.map(offer => plain_log_weight(offer, offers, ant.chosen, strengths))
     favorite = logs.find_max_by(log => log) else continue
     for at, weight in weights {

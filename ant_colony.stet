@@ -10,12 +10,12 @@ import json { Json }
 import ./ant
 import ./learning { strength_after, strength_after_rounds }
 import ./lottery
+import ./pairing_sums { IndexedStrengths }
 import ./rules { allows, check_best, is_valid_answer, judge }
 import ./saved_settings
 import ./settings
 import ./shortlist { Shortlist }
 import ./strengths { makes_choice }
-import ./tallies
 
 pub trait Rules<Piece> = rules.Rules<Piece>
 pub type Offer<Piece> = rules.Offer<Piece>
@@ -267,8 +267,8 @@ pub fn Colony.run_round<Piece: Key + Copy + Owned, R: Rules<Piece>, E>(
 
   // Every ant runs under these rules and the colony's strengths, and `dead_ends` counts just those
   // that reached one.
-  claim before ant.build<Piece, R>(its_rules, its_strengths) {
-    identical(its_rules, rules) and identical(its_strengths, old @strengths)
+  claim before ant.build<Piece, R>(its_rules, indexed) {
+    identical(its_rules, rules) and identical(indexed.strengths, old @strengths)
   }
 
   claim if succeeds { ant.build<Piece, R>.calls.size == @strengths.settings.ants }
@@ -390,8 +390,8 @@ pub fn Colony.run_polished_round<Piece: Key + Copy + Owned, R: Rules<Piece>, E>(
   claim if not is_valid(rules, old @best) { fails and ant.build<Piece, R> never called }
 
   // The ants run as they do in any round, and `dead_ends` counts only theirs.
-  claim before ant.build<Piece, R>(its_rules, its_strengths) {
-    identical(its_rules, rules) and identical(its_strengths, old @strengths)
+  claim before ant.build<Piece, R>(its_rules, indexed) {
+    identical(its_rules, rules) and identical(indexed.strengths, old @strengths)
   }
 
   claim if succeeds { ant.build<Piece, R>.calls.size == @strengths.settings.ants }
@@ -491,10 +491,10 @@ fn Colony.send_ants<Piece: Key + Copy + Owned, R: Rules<Piece>, E>(
 ) -> Round<Piece> fails BadRules | BadRandomNumber | R.Failure | E {
   if @best is some(best) { check_best(rules, best) }
 
-  partners = tallies.partners_in(@strengths)
+  indexed = IndexedStrengths.new(@strengths)
   var round = Round<Piece> {}
   for _ in 0..@strengths.settings.ants {
-    match ant.build(rules, @strengths, partners, random_below) {
+    match ant.build(rules, indexed, random_below) {
       some(answer) => {
         on_answer(answer)
         if beats(answer, round.best) { round.best = answer }

@@ -13,25 +13,25 @@ fn any_strengths(edit rng: random.Rng) -> Strengths<Int> {
     strengths.learn_from(List.filled_by(rng.below(piece_count), _ => rng.below(piece_count)))
   }
 
-  json.decode<Strengths<Int>>(json.encode(strengths).replace("in_order", "together"))
+  json.decode_strict<Strengths<Int>>(json.encode(strengths).replace("in_order", "together"))
 }
 
-test "a tally is the mean of a piece's pairings, however pieces are offered and chosen" {
+test "a sum gives the mean of a piece's pairings, however pieces are offered and chosen" {
   var rng = random.new(each(0..5))
   strengths = any_strengths(edit rng)
-  partners = partners_in(strengths)
+  indexed = IndexedStrengths.new(strengths)
   (most_offers, kinds_chosen) = (each(2, 30), each(3, piece_count))
 
-  var tallies = Tallies.new(), chosen = List<Int>()
+  var ledger = Ledger.new(), chosen = List<Int>()
   for _ in 0..100 {
     chosen.push(rng.below(kinds_chosen))
     for _ in 0..rng.below(most_offers) {
       piece = rng.below(piece_count)
       total = chosen.sum(partner => strengths.get(:pairing(partner, piece)))
       share = total / F64(chosen.size) / strengths.settings.ceiling
-      tally = tallies.tally(piece, chosen, strengths, partners)
-      expect (tally.scaled_mean(strengths) - share).abs() < 1e-12
-      expect (tally.log_scaled_mean(strengths) - share.ln()).abs() < 1e-12
+      sum = ledger.update_sum(piece, chosen, indexed)
+      expect (sum.scaled_mean(strengths) - share).abs() < 1e-12
+      expect (sum.log_scaled_mean(strengths) - share.ln()).abs() < 1e-12
     }
   }
 }
