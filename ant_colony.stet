@@ -2,20 +2,26 @@
 //
 // Give a type of yours a line for Rules, and pass it to a Colony's `run`. Each round builds many
 // answers, strengthens the choices in the best of them, and lets the rest fade.
+//
+// The words that this file's claims use are defined in promises.stet.
 
 pub module
 
 import bytes { Bytes }
 import json { Json }
 import ./ant
-import ./learning { strength_after, strength_after_rounds }
 import ./lottery
 import ./pairing_sums { IndexedStrengths }
-import ./rules { allows, check_best, is_valid_answer, judge }
+import ./promises {
+  has_same_settings, is_after_a_round, is_after_a_run, is_just_what_ants_found, is_no_worse,
+  is_no_worse_than_polished, is_valid, keeps_round, keeps_the_better, reports_its_ants,
+  reports_its_polishing,
+}
+import ./rules { allows, check_best, judge }
 import ./saved_settings
 import ./settings
 import ./shortlist { Shortlist }
-import ./strengths { makes_choice }
+import ./strengths { has_learned }
 
 pub trait Rules<Piece> = rules.Rules<Piece>
 pub type Offer<Piece> = rules.Offer<Piece>
@@ -51,6 +57,14 @@ pub type Colony<Piece: Key + Copy + Owned> {
   // It has no default, so that a save that has lost it is refused.
   pub readonly rounds: Size,
 }
+  // The best cost never rises.
+  claim every pub method { is_no_worse(@best, old @best) }
+  claim every pub method except [change_settings] { has_same_settings(self, old self) }
+
+  // A failure changes nothing, though a run keeps the rounds before it.
+  claim every pub method except [run, run_polished] {
+    if fails { identical(self, old self) }
+  }
 
 // A colony can be saved in either format if its pieces can. Reading one tests its strengths.
 pub Colony<Piece: Json> is Json
@@ -84,7 +98,7 @@ pub fn Colony.new(settings: Settings = Settings {}) -> Colony<Piece> {
 pub fn Colony.restarted(self) -> Colony<Piece> {
   claim result.best is none and result.rounds == 0 and identical(result.strengths, @strengths)
 
-  Colony { strengths: @strengths, rounds: 0 }
+  Colony { strengths: copy @strengths, rounds: 0 }
 }
 
 // Changes the settings that you name, as in `change_settings(floor: 0.0001)`. A strength that's
@@ -103,7 +117,6 @@ pub fn Colony.change_settings(
   spec new_ceiling = ceiling else old @strengths.settings.ceiling
 
   claim identical(@best, old @best) and @rounds == old @rounds
-  claim if fails { identical(self, old self) }
 
   // It's accepted just when a new colony could have the settings that result.
   claim succeeds
@@ -155,8 +168,7 @@ pub fn Colony.suggest<Piece: Key + Copy + Owned, R: Rules<Piece>>(
   pieces: [Piece],
   lessons: Size,
 ) -> Suggestion fails BadAnswer | BadRules | R.Failure {
-  claim if fails { identical(self, old self) }
-  claim @rounds == old @rounds and identical(@strengths.settings, old @strengths.settings)
+  claim @rounds == old @rounds
 
   // It's accepted just when the rules agree with the old best and allow the pieces.
   claim if succeeds {
@@ -167,33 +179,14 @@ pub fn Colony.suggest<Piece: Key + Copy + Owned, R: Rules<Piece>>(
     every cost: F64 { not (cost.is_finite() and allows(rules, pieces, cost)) }
   }
 
-  // It becomes the best just when it's cheaper, or there was none.
   claim if succeeds {
-    result.is_new_best == not (old @best is some(rival) and rival.cost <= result.cost)
+    suggested = Answer<Piece> { pieces, cost: result.cost }
+    keeps_the_better(old @best, suggested, @best)
+      and result.is_new_best == not is_no_worse(old @best, suggested)
   }
 
-  claim if succeeds {
-    if result.is_new_best {
-      @best is some(best) and best.pieces == pieces and best.cost == result.cost
-    } else {
-      identical(@best, old @best)
-    }
-  }
-
-  claim if succeeds { is_valid(rules, @best) and is_no_worse(@best, old @best) }
-
-  // Each lesson moves each strength by just what a round would.
-  claim if succeeds {
-    every choice: Choice<Piece> {
-      is_made = makes_choice(pieces, @strengths.settings.pairing, choice)
-      @strengths.get(choice) == strength_after_rounds(
-        @strengths.settings,
-        (old @strengths).get(choice),
-        is_made,
-        lessons,
-      )
-    }
-  }
+  claim if succeeds { is_valid(rules, @best) }
+  claim if succeeds { has_learned(old @strengths, pieces, lessons, @strengths) }
 
   if @best is some(best) { check_best(rules, best) }
 
@@ -218,26 +211,16 @@ pub fn Colony.run<Piece: Key + Copy + Owned, R: Rules<Piece>, E>(
   random_below: fn(Int) -> Int fails E,
 ) fails BadRules | BadRandomNumber | R.Failure | E {
   claim if succeeds { @rounds == old @rounds + rounds }
-  claim is_no_worse(@best, old @best)
-  claim if @rounds > old @rounds or is_valid(rules, old @best) { is_valid(rules, @best) }
+  claim is_after_a_run(rules, old self, self)
 
-  // Every round has the settings that the run began with, and they outlast it.
-  claim identical(@strengths.settings, old @strengths.settings)
-  claim before Colony<Piece>.run_round(colony) {
-    identical(colony.strengths.settings, old @strengths.settings)
-  }
-
-  // Even if it fails, the colony is just as the last round that succeeded left it.
+  // It counts and keeps each round that succeeds, and fails with the first that doesn't.
   claim @rounds
     == old @rounds + Colony<Piece>.run_round.calls.count(call => call.result is not none)
-  claim if @rounds == old @rounds { identical(self, old self) }
-  claim every Colony<Piece>.run_round(left) returned _ {
-    left.rounds < @rounds or identical(self, left)
+  claim every Colony<Piece>.run_round(left) returned round { keeps_round(self, left, round) }
+  claim before Colony<Piece>.run_round(colony) {
+    has_same_settings(colony, old self) and Colony<Piece>.run_round never failed
   }
 
-  // No round's best is lost, and the first failure ends the run and reaches the caller.
-  claim every Colony<Piece>.run_round returned round { is_no_worse(@best, round.best) }
-  claim before Colony<Piece>.run_round { Colony<Piece>.run_round never failed }
   claim fails == (Colony<Piece>.run_round failed _)
 
   for _ in 0..rounds { _ = @run_round(rules, random_below) }
@@ -250,74 +233,16 @@ pub fn Colony.run_round<Piece: Key + Copy + Owned, R: Rules<Piece>, E>(
   rules: R,
   random_below: fn(Int) -> Int fails E,
 ) -> Round<Piece> fails BadRules | BadRandomNumber | R.Failure | E {
-  claim if succeeds { @rounds == old @rounds + 1 } else { identical(self, old self) }
-  claim identical(@strengths.settings, old @strengths.settings)
-
-  // Wherever the colony came from, these rules allow its best answer, and give it that cost.
-  claim if succeeds { is_valid(rules, @best) }
-
-  // Rules that disagree with the old best are refused before any ant sets out.
+  // A stale best is refused first, and each ant runs under these rules and the colony's strengths.
   claim if not is_valid(rules, old @best) { fails and ant.build<Piece, R> never called }
-
-  // The round's best is a real answer, and it's only missing if every ant reached a dead end.
-  claim if succeeds { is_valid(rules, result.best) }
-  claim if succeeds {
-    (result.best is none) == (result.dead_ends == @strengths.settings.ants)
-  }
-
-  // Every ant runs under these rules and the colony's strengths, and `dead_ends` counts just those
-  // that reached one.
   claim before ant.build<Piece, R>(its_rules, indexed) {
     identical(its_rules, rules) and identical(indexed.strengths, old @strengths)
   }
 
-  claim if succeeds { ant.build<Piece, R>.calls.size == @strengths.settings.ants }
+  claim if succeeds { reports_its_ants<Piece, R>(result, @strengths.settings.ants) }
+  claim if succeeds { is_after_a_round(rules, old self, result, self) }
   claim if succeeds {
-    result.dead_ends == ant.build<Piece, R>.calls.count(call => call.result is some(none))
-  }
-
-  // It reports just what its ants found. A polished round starts from the same report.
-  claim if succeeds {
-    any Colony<Piece>.send_ants returned found { identical(result, found) }
-  }
-
-  // The round's best is an answer that one of its ants built, and none built a cheaper one.
-  claim if succeeds {
-    any ant.build<Piece, R> returned built { identical(built, result.best) }
-  }
-
-  claim if succeeds {
-    every ant.build<Piece, R> returned built { is_no_worse(result.best, built) }
-  }
-
-  // The colony keeps the better of its old best and the round's, and the old one if they tie.
-  claim if succeeds {
-    is_no_worse(@best, old @best) and is_no_worse(@best, result.best)
-  }
-
-  claim if succeeds { identical(@best, old @best) or identical(@best, result.best) }
-  claim if succeeds and is_no_worse(old @best, result.best) { identical(@best, old @best) }
-
-  // Only that answer's choices can gain, so a dead end earns nothing.
-  claim if succeeds {
-    every choice: Choice<Piece> {
-      if result.best is some(winner)
-          and makes_choice(winner.pieces, @strengths.settings.pairing, choice) {
-        @strengths.get(choice) >= (old @strengths).get(choice)
-      } else {
-        @strengths.get(choice) <= (old @strengths).get(choice)
-      }
-    }
-  }
-
-  // Each strength moves by just what the settings say.
-  claim if succeeds {
-    every choice: Choice<Piece> {
-      is_in_best = result.best is some(winner)
-        and makes_choice(winner.pieces, @strengths.settings.pairing, choice)
-      @strengths.get(choice)
-        == strength_after(@strengths.settings, (old @strengths).get(choice), is_in_best)
-    }
+    is_just_what_ants_found<Piece, R>(result, @strengths.settings.ants)
   }
 
   round = @send_ants(rules, random_below, _ => {})
@@ -336,26 +261,19 @@ pub fn Colony.run_polished<Piece: Key + Copy + Owned, R: Rules<Piece>, E>(
   polisher: fn(Answer<Piece>) -> List<Piece>? fails E,
 ) -> Int fails BadRules | BadRandomNumber | R.Failure | E {
   claim if succeeds { @rounds == old @rounds + rounds }
-  claim is_no_worse(@best, old @best)
-  claim if @rounds > old @rounds or is_valid(rules, old @best) { is_valid(rules, @best) }
+  claim is_after_a_run(rules, old self, self)
 
-  // Every round has the settings that the run began with, and they outlast it.
-  claim identical(@strengths.settings, old @strengths.settings)
-  claim before Colony<Piece>.run_polished_round(colony) {
-    identical(colony.strengths.settings, old @strengths.settings)
-  }
-
-  // Even if it fails, the colony is just as the last round that succeeded left it.
+  // It counts and keeps each round that succeeds, and fails with the first that doesn't.
   claim @rounds
     == old @rounds + Colony<Piece>.run_polished_round.calls.count(call => call.result is not none)
-  claim if @rounds == old @rounds { identical(self, old self) }
-  claim every Colony<Piece>.run_polished_round(left) returned _ {
-    left.rounds < @rounds or identical(self, left)
+  claim every Colony<Piece>.run_polished_round(left) returned round {
+    keeps_round(self, left, round)
   }
 
-  // No round's best is lost, and the first failure ends the run and reaches the caller.
-  claim every Colony<Piece>.run_polished_round returned round { is_no_worse(@best, round.best) }
-  claim before Colony<Piece>.run_polished_round { Colony<Piece>.run_polished_round never failed }
+  claim before Colony<Piece>.run_polished_round(colony) {
+    has_same_settings(colony, old self) and Colony<Piece>.run_polished_round never failed
+  }
+
   claim fails == (Colony<Piece>.run_polished_round failed _)
 
   // Every round gets the same count, and all that they drop is counted.
@@ -382,79 +300,36 @@ pub fn Colony.run_polished_round<Piece: Key + Copy + Owned, R: Rules<Piece>, E>(
   count: PolishCount,
   polisher: fn(Answer<Piece>) -> List<Piece>? fails E,
 ) -> Round<Piece> fails BadRules | BadRandomNumber | R.Failure | E {
-  claim if succeeds { @rounds == old @rounds + 1 } else { identical(self, old self) }
-  claim identical(@strengths.settings, old @strengths.settings)
-
-  // Whatever the polisher returns, these rules allow what's kept and learned from, at its cost.
-  claim if succeeds { is_valid(rules, @best) and is_valid(rules, result.best) }
+  // A stale best is refused first, and each ant runs under these rules and the colony's strengths.
   claim if not is_valid(rules, old @best) { fails and ant.build<Piece, R> never called }
-
-  // The ants run as they do in any round, and `dead_ends` counts only theirs.
   claim before ant.build<Piece, R>(its_rules, indexed) {
     identical(its_rules, rules) and identical(indexed.strengths, old @strengths)
   }
 
-  claim if succeeds { ant.build<Piece, R>.calls.size == @strengths.settings.ants }
-  claim if succeeds {
-    result.dead_ends == ant.build<Piece, R>.calls.count(call => call.result is some(none))
-  }
+  claim if succeeds { reports_its_ants<Piece, R>(result, @strengths.settings.ants) }
+  claim if succeeds { is_after_a_round(rules, old self, result, self) }
 
   // The polisher waits for all the ants, never gets a dead end, and its failure isn't hidden.
   claim before polish<Piece>(answer) {
-    ant.build<Piece, R>.calls.size == (old @strengths).settings.ants
-      and is_valid_answer(rules, answer)
+    ant.build<Piece, R>.calls.size == (old @strengths).settings.ants and is_valid(rules, answer)
   }
 
   claim polish<Piece>.calls.size <= count
-  claim if succeeds { polish<Piece> never failed }
-
-  // No ant's answer is cheaper than the round's best, and nor is any allowed polished one.
   claim if succeeds {
-    every ant.build<Piece, R> returned built { is_no_worse(result.best, built) }
-  }
-
-  claim if succeeds { is_no_worse_than_polished(rules, result.best) }
-
-  // The best that the ants found stands, unless the polisher returned something cheaper.
-  claim if succeeds {
-    any Colony<Piece>.send_ants returned found {
-      if result.is_polished {
-        not is_no_worse(found.best, result.best)
-      } else {
-        identical(result.best, found.best)
-      }
-    }
-  }
-
-  claim if succeeds and result.is_polished {
-    any polish<Piece> returned pieces { result.best is some(best) and pieces == best.pieces }
-  }
-
-  // The colony keeps the better of its old best and the round's, and the old one if they tie.
-  claim if succeeds {
-    identical(@best, if is_no_worse(old @best, result.best) { old @best } else { result.best })
-  }
-
-  // It learns from the round's best, once.
-  claim if succeeds {
-    every choice: Choice<Piece> {
-      is_in_best = result.best is some(winner)
-        and makes_choice(winner.pieces, @strengths.settings.pairing, choice)
-      @strengths.get(choice)
-        == strength_after(@strengths.settings, (old @strengths).get(choice), is_in_best)
-    }
+    polish<Piece> never failed and reports_its_polishing(rules, result)
   }
 
   var candidates = Shortlist<Piece>.new(count)
   var round = @send_ants(rules, random_below, answer => {
     invariant candidates.count == count
-    invariant every kept in candidates.answers { is_valid_answer(rules, kept) }
+    invariant every kept in candidates.answers { is_valid(rules, kept) }
 
     candidates.add(answer)
   })
 
   for done, answer in candidates.cheapest_first() {
     invariant polish<Piece>.calls.size == done
+    invariant reports_its_ants<Piece, R>(round, @strengths.settings.ants)
     invariant is_no_worse_than_polished(rules, round.best)
 
     pieces = polish(answer, polisher) else continue
@@ -521,26 +396,4 @@ fn Colony.end_round(edit self, round_best: Answer<Piece>?) {
 
 fn beats<Piece>(answer: Answer<Piece>, best: Answer<Piece>?) -> Bool {
   if best is some(other) { answer.cost < other.cost } else { true }
-}
-
-spec fn is_no_worse<Piece>(best: Answer<Piece>?, other: Answer<Piece>?) -> Bool {
-  if other is some(rival) { best is some(answer) and answer.cost <= rival.cost } else { true }
-}
-
-// Whether nothing that the polisher has returned so far is both allowed and cheaper than `best`.
-spec fn is_no_worse_than_polished<Piece: Key, R: Rules<Piece>>(
-  rules: R,
-  best: Answer<Piece>?,
-) -> Bool {
-  every polish<Piece> returned reply {
-    every cost: F64 {
-      if reply is some(pieces) and cost.is_finite() and allows(rules, pieces, cost) {
-        best is some(answer) and answer.cost <= cost
-      }
-    }
-  }
-}
-
-internal spec fn is_valid<Piece: Key, R: Rules<Piece>>(rules: R, best: Answer<Piece>?) -> Bool {
-  if best is some(answer) { is_valid_answer(rules, answer) } else { true }
 }

@@ -50,6 +50,15 @@ internal spec fn strength_after_rounds(
   strength_after(settings, before_last, is_in_best)
 }
 
+// Whatever the formula is, only the choices in a round's best answer can gain, and none of those
+// loses. So a dead end earns nothing.
+pub proof fn only_the_best_gains(settings: Settings, strength: F64) {
+  require settings.floor <= strength <= settings.ceiling
+
+  claim strength_after_rounds(settings, strength, false, 1) <= strength
+  claim strength_after_rounds(settings, strength, true, 1) >= strength
+}
+
 // Rounding doesn't keep a strength from moving, unless the rate or the limits are extreme.
 pub proof fn strengths_move(settings: Settings, strength: F64) {
   require settings.rate >= 1e-6

@@ -4,7 +4,8 @@
 // read from tables, which can describe any finite problem, and any list of random numbers.
 import bytes
 import json
-import ./ant_colony { BadAnswer, BadRules, Colony, Offer, PolishCount, Rules, Suggestion, is_valid }
+import ./ant_colony { BadAnswer, BadRules, Colony, Offer, PolishCount, Rules, Suggestion }
+import ./promises { is_valid }
 import ./rules { has_flaw }
 
 // Each partial answer has a number, and the empty one's is 0.

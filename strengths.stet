@@ -57,18 +57,7 @@ internal fn Strengths.change_settings(edit self, settings: Settings) {
 // Reinforces the choices that these pieces make, and fades all others.
 internal fn Strengths.learn_from(edit self, pieces: [Piece]) {
   claim identical(@settings, old @settings)
-  claim every choice: Choice<Piece> {
-    if makes_choice(pieces, @settings.pairing, choice) {
-      @get(choice) >= (old self).get(choice)
-    } else {
-      @get(choice) <= (old self).get(choice)
-    }
-  }
-
-  claim every choice: Choice<Piece> {
-    is_made = makes_choice(pieces, @settings.pairing, choice)
-    @get(choice) == learning.strength_after(@settings, (old self).get(choice), is_made)
-  }
+  claim has_learned(old self, pieces, 1, self)
 
   chosen = choices_in(pieces, @settings.pairing)
   baseline = learning.faded(@settings, @baseline)
@@ -91,14 +80,6 @@ internal fn Strengths.learn_from(edit self, pieces: [Piece]) {
 
   for done, choice in chosen {
     invariant every _, now in learned { baseline <= now <= @settings.ceiling }
-    invariant every other: Choice<Piece> {
-      if chosen[..done].has(other) {
-        learned.get(other) is some(now) and now >= @get(other)
-      } else {
-        (learned.get(other) else baseline) <= @get(other)
-      }
-    }
-
     invariant every other: Choice<Piece> {
       (learned.get(other) else baseline)
         == learning.strength_after(@settings, @get(other), chosen[..done].has(other))
@@ -173,12 +154,23 @@ internal fn choice_after<Piece: Copy>(chosen: [Piece], piece: Piece) -> Choice<P
   if chosen.last() is some(previous) { :pairing(previous, piece) } else { :first(piece) }
 }
 
-// Whether an answer with these pieces makes this choice.
-pub spec fn makes_choice<Piece: Key>(
+// Whether each strength has moved by just what the settings say, in this many lessons or rounds
+// whose best answer has these pieces.
+pub spec fn has_learned<Piece: Key + Copy + Owned>(
+  start: Strengths<Piece>,
   pieces: [Piece],
-  pairing: Pairing,
-  choice: Choice<Piece>,
+  lessons: Int,
+  end: Strengths<Piece>,
 ) -> Bool {
+  every choice: Choice<Piece> {
+    is_made = makes_choice(pieces, start.settings.pairing, choice)
+    end.get(choice)
+      == learning.strength_after_rounds(start.settings, start.get(choice), is_made, lessons)
+  }
+}
+
+// Whether an answer with these pieces makes this choice.
+spec fn makes_choice<Piece: Key>(pieces: [Piece], pairing: Pairing, choice: Choice<Piece>) -> Bool {
   any at in 0..pieces.size { is_made_at(at, pieces, pairing, choice) }
 }
 
