@@ -1,4 +1,6 @@
 // One ant, which builds one answer.
+part proofs/can_choose
+
 import ./lottery { BadRandomNumber }
 import ./pairing_sums { IndexedStrengths, Ledger, PairingSum }
 import ./rules {
@@ -134,23 +136,4 @@ fn Bond.log<Piece: Key + Copy + Owned>(self, strengths: Strengths<Piece>) -> F64
 // The pieces that `choose` has returned so far, in order.
 spec fn winners<Piece: Key + Copy + Owned>() -> [Piece] {
   Ant<Piece>.choose.calls.filter_map(call => call.result)
-}
-
-// A law about `choose`, which is only here for its claim: whatever has been chosen and learned,
-// each offer has random numbers that pick it.
-pub fn can_choose<Piece: Key + Copy + Owned>(
-  ant: Ant<Piece>,
-  offers: [Offer<Piece>],
-  indexed: IndexedStrengths<Piece>,
-  wanted: Int,
-) -> Bool fails BadRules | BadRandomNumber {
-  require 0 <= wanted < offers.size
-  require offers.all(offer => offer.appeal >= 0.0)
-
-  claim succeeds and result
-
-  var scout = copy ant, chooser = copy ant
-  var script = lottery.Script.to_win(scout.weigh(offers, indexed), wanted)
-  piece = chooser.choose(offers, indexed, limit => script.next_below(limit))
-  piece == offers[wanted].piece
 }
