@@ -1,10 +1,17 @@
 # ant_colony
-Ant colony optimization for Stet. It suits problems where a valid answer is easy to build piece by piece, and hard to alter without breaking it, such as routes, schedules, packings and teams.
+This Stet package searches for a cheap answer to your problem, by ant colony optimization. It suits problems where a valid answer is easy to build piece by piece, and hard to alter without breaking it, such as routes, schedules, packings and teams.
 
 You say which pieces are allowed next, how appealing each looks, and what a finished answer costs. Each round builds many answers, strengthens the choices in the best one, and lets the rest fade. You get the best answer, the learned strengths, and a state that you can save and resume. You can also suggest answers of your own, polish the ants', and change the settings as you go. It's a heuristic, so the best answer found may not be the best there is.
 
-## Using it
-Add it with `stet add DIR me/ant_colony`, where DIR is this folder. This program packs a bag:
+## A first search
+Make a project and add the package to it, where DIR is this folder:
+
+```sh
+stet new bag tool empty
+cd bag
+stet add DIR me/ant_colony
+```
+This program packs the most valuable bag that weighs 10 kilos at most. Save it as src/main.stet, and run it with `stet run src/main.stet`.
 
 ```stet
 import random
@@ -63,7 +70,9 @@ fn main() {
   if pack(packing).best is some(best) { Console.print(packing.describe(best.pieces)) }
 }
 ```
-It prints `food and stove: 85`. Your own items can have any weights and values from 0 up, and each one that's listed is packed once at most. demo/main.stet plans a round trip, shows its progress, saves and resumes the search, and prints what was learned.
+It prints `food and stove: 85`. Your own items can have any weights and values from 0 up, and each one that's listed is packed once at most.
+
+For a larger example, run `stet run demo/main.stet` in this folder. It plans a round trip, shows its progress, saves and resumes the search, and prints what was learned.
 
 ## Your rules
 | Member | What it does |
@@ -82,20 +91,22 @@ An offer's chance is in proportion to its appeal, times its piece's strength, ti
 ## The colony
 | Name | What it does |
 |-|-|
-| `run(rules, rounds, random_below)` | Runs more rounds. `random_below(n)` gives any number from 0 to n - 1, each equally likely. n is never above 65,536, so a 31-bit or 32-bit number modulo n will do. |
+| `run(rules, rounds, random_below)` | Runs more rounds. `random_below(n)` gives any number from 0 to n - 1, each equally likely. |
 | `run_round(rules, random_below)` | Runs one round, and returns its `best` answer and its count of `dead_ends`. |
 | `suggest(rules, pieces, lessons)` | Checks an answer of yours, keeps it if it's the cheapest so far, and learns from it (see Suggesting). |
 | `run_polished(rules, rounds, random_below, count, polisher)` | Runs more rounds with a polisher (see Polishing), and returns how many polished answers were dropped. |
 | `run_polished_round(rules, random_below, count, polisher)` | Runs one such round. Beside `best` and `dead_ends`, it returns `is_polished`, which says whether `best` came from the polisher, and `dropped`, which has a `BadAnswer` for each answer that was dropped, in order. |
 | `change_settings(ants, rate, floor, ceiling)` | Changes the settings that you name, and keeps the others (see Changing settings). |
 | `restarted()` | Returns a new colony with the same settings and strengths, no best, and 0 rounds. The old one is unchanged (see Going on). |
-| `best` | The cheapest answer so far, with its `pieces` and `cost`, or none. |
+| `best` | The cheapest answer so far, with its `pieces` and `cost`, or none. Of answers that cost the same, the first one found is kept. |
 | `rounds` | How many rounds have been run. |
 | `strengths.settings` | The settings that the colony has now. |
 | `strengths.get(choice)` | The strength of `:piece(a)`, `:pairing(a, b)` or `:first(a)`. |
-| `strengths.learned` | A Map of the choices that stand out. All others have `strengths.baseline`. |
+| `strengths.learned` | A Map of the choices that have strengths of their own. All others have `strengths.baseline`. It can also hold choices that are level with the baseline, as after a change of limits. |
 
 To resume, call `run` again.
+
+Your generator is never asked for an n above 65,536, so a 31-bit or 32-bit number modulo n will do. **A generator as small as 16 bits skews the chances, and the package can't detect that.** With a 16-bit number modulo n, an appeal of 1 against 9,999 got 426 of 2,000,000 ants, where 200 were due.
 
 A round fails with `BadRules` if an appeal is negative or NaN or a cost isn't finite, and with `BadRandomNumber` if a random number is out of range. It also fails with `BadRules` if your rules disagree with the best answer (see below).
 
@@ -106,7 +117,7 @@ A round fails with `BadRules` if an appeal is negative or NaN or a cost isn't fi
 | `floor`, `ceiling` | 0.003, 1 | The limits on a strength, which starts halfway between them. Raise the floor if the search settles too soon. A large problem may want a lower floor (see Changing settings). |
 | `pairing` | `:in_order` | What counts as a pairing: a piece and the next one (`:in_order`), the same in both directions (`:either_way`), any two pieces (`:together`), or nothing (`:unpaired`). |
 
-Time goes with the number of offers, and with the number of strengths that have been learned. With every unvisited town on offer, a round of 20 ants took 3 ms for 100 towns, and 225 ms for 1,000. On a large problem, offer just the most promising pieces.
+Time goes with the number of offers, and with the number of strengths that have been learned. With every unvisited town on offer, a round of 20 ants took 3 ms for 100 towns, and 225 ms for 1,000. On a large problem, you can save time by offering just the most promising pieces, but that clashes with polishing (see Polishing).
 
 `:together` learns a strength for every two different pieces in an answer, so it costs far more. Picking 500 pieces of 1,000 came to 740,000 strengths in six rounds, and 0.5 s a round. Giving 1,000 jobs to 1,000 slots took 0.3 s for the first round and 0.9 s for the second, with pieces of `(slot, job)`, and adds up to a million strengths a round. Choosing a piece can take as long as adding up its learned pairings. That can outweigh the offers in a long answer that keeps repeating hundreds of different pieces, with few on offer at a time.
 
@@ -118,8 +129,6 @@ If your pieces can be written as JSON or bytes, so can a colony, as in `json.enc
 Read JSON with `decode_strict`, as in `json.decode_strict<Colony<Int>>(saved)`, which refuses a name that a colony doesn't have. A plain `json.decode` skips such a name, so it would take a misspelled `"best"` for no best at all. However it's read, a save that lacks any of its five settings, or its count of rounds, is refused.
 
 In either format, damage that leaves a valid colony isn't noticed, such as a changed digit, a flipped bit, or a best answer that's gone altogether. Keep a checksum beside the save if that matters.
-
-If you ran `stet accept` on a type that holds a colony while those six fields still had defaults, `stet check` reports `old-bytes`. Every whole save still opens, so run the `stet accept` that it gives, with `:lost`.
 
 ## Changing settings
 Between rounds, `change_settings` changes any of `ants`, `rate`, `floor` and `ceiling`, up or down. Those that you don't name stay as they are, and the pairing can't be changed. Add this to the end of the bag's `main`:
@@ -201,6 +210,8 @@ It prints `85, polished: true`, and then `4 dropped`.
 - The round's best is the cheapest of the ants' answers and the allowed polished ones. An ant's wins a tie, and then the one that was polished first. The round learns from that answer, once.
 - If your polisher or your `cost` fails, or a cost isn't finite, the round fails and changes nothing.
 
+**Polishing clashes with offering just the most promising pieces.** A polished answer is dropped if any of its pieces isn't on offer at its step, however good it is. On 200 towns with the nearest 5 on offer, 59 or 60 of 60 uncrossed trips were dropped. So if you polish, offer every piece that your polisher may use, and watch the count of dropped answers.
+
 The polisher isn't saved, so pass it again when you resume. If it needs random numbers, give it a generator of its own. A round holds at most twice `count` answers for it, however many ants there are.
 
 ## When your rules change
@@ -225,7 +236,11 @@ So a cost that's noisy, such as a timing, is refused even if your rules haven't 
 It prints `The old best won't do: its piece at step 2 isn't offered`.
 
 ### Going on
-**Whenever your rules change, restart the colony, and raise its floor to a tenth of its ceiling,** if it's lower than that. Do it under any pairing, and even if no round is refused, as when there's just a new piece. `restarted()` keeps every strength, and the higher floor gives faded choices a fair chance again. Add this function to the bag's file:
+**Whenever your rules change, restart the colony, and raise its floor to a tenth of its ceiling,** if it's lower than that. Do it under any pairing, and even if no round is refused, as when there's just a new piece. `restarted()` keeps every strength, and the higher floor gives faded choices a fair chance again.
+
+**On a large problem, that floor makes answers much worse, so lower it again** once the search has had some rounds to look around. On 400 towns, 100 rounds after a restart gave trips of about 40,000 with the floor left at 0.1, and 20,000 at the default.
+
+The bag is small, so it can keep the higher floor. Add this function to the bag's file:
 
 ```stet
 // Goes on searching under rules that have changed.
@@ -248,7 +263,7 @@ Then add this to the end of its `main`:
 ```
 It prints `tent: 60`. With the floor left as it was, only 8 seeds in 100 find the tent.
 
-There's a limit to this. A settled colony hardly tries new pieces, or those that it has learned to avoid. A higher floor helps, but it still leans toward its old answer, so a new colony may do better. On a large problem, lower the floor again once the search has had some rounds to look around.
+There's a limit to this. A settled colony hardly tries new pieces, or those that it has learned to avoid. A higher floor helps, but it still leans toward its old answer, so a new colony may do better.
 
 To carry the old best over, suggest its pieces to the restarted colony. If the new rules allow it, it's the best again, at its new cost. Add this to the end of the bag's `main`:
 
@@ -269,69 +284,41 @@ To carry the old best over, suggest its pieces to the restarted colony. If the n
 ```
 It prints `Carried over: 84`.
 
-## What's proved
-**Answers**
-- An answer has only pieces that your rules offered, each at its step. It's finished, it isn't a dead end, and its cost is the one that your rules give it. That goes for an ant's answer, and for any suggested or polished one that's kept or learned from.
-- Every offer can be chosen, whatever has been learned: there are random numbers that pick it.
-- `random_below` is never asked for an n above 65,536, and choosing a piece ends whatever numbers it gives.
-- An ant counts as a dead end just when your rules call what it built one.
+## What's proved and what's only tested
+### Proved
+- **Answers.** Any answer that's kept or learned from has only pieces that your rules offered, each at its step. It's finished, it isn't a dead end, and it has the cost that your rules give it.
+- **The best answer.** Its cost never rises, and a tie doesn't replace it. After a round or a suggestion succeeds, the rules that you gave it allow the best answer, at its cost.
+- **Choices.** Every offer can be chosen, whatever has been learned.† Your generator is never asked for an n above 65,536.†
+- **Strengths.** They stay between the floor and the ceiling. In a round or a lesson, each choice in the answer gains `rate` of its distance to the ceiling, and every other loses `rate` of its strength, down to the floor. So a dead end earns nothing.
+- **Rounds.** A round runs all of its ants, and its best is the cheapest of their answers and of the allowed polished ones that reach it. A suggestion is accepted just when your rules allow it and agree with the old best.
+- **Failures.** A round, a suggestion or a change of settings that fails changes nothing, and a run keeps its earlier rounds. A run only fails on a number that's out of range, a stale best, or a failure of your own.†
+- **Settings.** A change never panics, and is accepted just when the settings that result are in range. It alters just the settings that you name, and the strengths that are outside the new limits.
+- **Saves and restarts.** A saved colony reads back as it was, in either format.† A restarted one has the same settings and strengths.†
 
-**The best answer**
-- The best cost never rises, and is never above that of a round's best. A later round that only ties doesn't replace the best answer.
-- After a round or a suggestion succeeds, the rules that you gave it allow the best answer, at its cost, wherever the colony came from. Rules that disagree with the old best are refused before any ant sets out.
-
-**Strengths**
-- Every strength is between the floor and the ceiling.
-- Each choice in a round's best answer gains `rate` of its distance to the ceiling, and every other loses `rate` of its strength, down to the floor. So a dead end earns nothing.
-- Rounding doesn't stall that. A fading strength falls until it's at the floor, and a gaining one rises until it's within a millionth of the ceiling. This is proved for a rate of at least 1e-6, and limits from 1e-50 to 1e50.
-
-**Rounds and failures**
-- A round runs all of its ants. With no polisher, its best is the cheapest answer that they built.
-- A suggestion or a round that fails leaves the colony as it was. `run` or `run_polished` stops there, fails too, and keeps the rounds before it.
-- A run doesn't fail if your appeals, costs and random numbers are in range, your rules agree with any best answer that it starts with, and your own code doesn't fail. So a polished answer never fails a round just by breaking your rules.
-
-**Suggesting**
-- A suggestion is accepted just when your rules agree with the old best and allow its pieces. It becomes the best just when it's cheaper, or there was none.
-- Each lesson moves every strength as a round would, and no round is counted.
-- A `BadAnswer` from `suggest` names the first thing that's wrong, and never hides a stale best.
-
-**Polishing**
-- A round sends at most `count` answers to be polished. They go after all the ants have finished, and your rules allow each of them.
-- A round's best is the cheapest of the ants' answers and the allowed polished ones that it gets back. If none of those beats the ants' best, the round learns and keeps just what it would with no polisher.
-- `run_polished` returns the total of what its rounds say that they dropped.
-
-The hand-over itself is only tested: that your polisher gets the right answers, once each and in order, and that what it returns reaches the round.
-
-**Settings, restarts and saves**
-- A change of settings that's accepted sets those that you name. It never alters the others, the pairing, the best answer or the count of rounds.
-- It moves only the strengths that are outside the new limits, each to the nearer one. So a weaker choice may draw level with a stronger, but never overtakes it.
-- A change never panics, whatever numbers you give it. It's accepted just when the settings that result are in range, and one that's refused changes nothing.
-- Changing settings to the values that they have changes nothing.
-- How many ants a round runs, and how a round or a lesson moves the strengths, follow the settings that the colony has at the time. No round or suggestion alters those.
-- A restarted colony has the old one's settings and strengths, no best, and 0 rounds.
-- A colony that's saved as JSON or bytes reads back as it was, by `json.decode_strict` too.
-
-**Calls of your rules**
-- Your rules are only asked to add a piece that they've just offered. This is proved for a suggestion, and for rounds that follow one. For other rounds, such as a new colony's first, it's only tested.
-
-### Where the proofs stop
-- They assume that your rules give the same result each time they're asked, and that your code runs no colony inside a round.
-- They don't rule out an ant that never stops, or a panic anywhere but in a change of settings.
-- They cover any finite problem whose pieces are Ints, or one sample kind of record (proved.stet). Other kinds of piece run the same code, with no proof of their own.
-- Seven are for Int pieces alone: that every offer can be chosen, the limit on n, that a run doesn't fail, what a `BadAnswer` names, what a restarted colony has, that a save reads back, and which pieces your rules are asked to add.
+The proofs cover any finite problem whose pieces are Ints. Those without a † also cover one sample kind of record, and other kinds of piece run the same code with no proof of their own. They assume that your rules give the same result each time they're asked, and that your code runs no colony inside a round. They don't rule out an ant that never stops, or a panic anywhere but in a change of settings. `stet prove --list-claims` gives every claim exactly.
 
 ### Only tested
-- **Chances.** An offer's chance is in proportion to its appeal and strengths, with a generator of 16 bits or more. Your random numbers are used unchanged, and any that's out of range is refused.
-- **Learning.** Strengths start halfway, faded choices are forgotten, and learning beats guessing.
-- **Ties.** If two ants tie in a round, the first wins. So does the first of two polished answers that tie.
-- **Refusals.** A refused change of settings gives the first that's wrong, its value and what's allowed. A stale best's refusal names what disagrees. A round lists the polished answers that it dropped, and why.
-- **Damaged saves.** JSON that has lost any of a colony's own members but `best` is refused, and `json.decode_strict` refuses any misspelled name.
-- **Repeating a search.** A seed finds what it did before there was polishing. A polisher that never beats the ants leaves the very same save, and takes no random numbers. A resumed search goes on exactly as an unbroken one would, with numbers, texts, records, pairs, variants, optionals and lists as pieces.
-- **Time.** Checking the best answer is one ant's work. One long answer takes about as long as many short ones with as many offers. Under every pairing, a round of five ants takes at most eight times as long as its offers and one lesson do, whether pieces are new at each step, come back now and then, or are always on offer.
-- **Going on.** After each of six changes to the bag, under every pairing, at least 95 seeds of 100 find the best bag.
-- **The examples above** print what's shown, and the first finds the best bag among a few items, with repeats, zeros and huge numbers.
+- **Chances.** They're in proportion to appeals and strengths, given evenly spread random numbers.
+- **Learning.** It beats guessing on sample problems. Strengths start halfway, and faded choices are forgotten.
+- **Your code's calls.** Your polisher gets the right answers, once each and in order, and what it returns reaches the round. Your rules are only asked to add a piece that they've just offered, though that's proved for a suggestion and the rounds just after it.†
+- **Ties and refusals.** The first answer wins a tie within a round. A stale best, a refused change and a dropped answer each say what's wrong.
+- **Repeating a search.** A seed finds the same answers each time, and a resumed search goes on exactly as an unbroken one would. A polisher that never beats the ants leaves the very same save.
+- **Damaged saves.** A save whose settings or strengths are out of range is refused, and so is JSON that has lost any of a colony's own members but `best`.
+- **Time.** On sample problems, a round's time goes with its offers and its strengths, under every pairing.
+- **This page.** Its examples print what's shown, and the first finds the best bag among a few items. After each of six changes to the bag, `go_on` finds the best one with at least 95 seeds of 100. The other figures were measured by hand.
 
 ### Checked as it runs
-- Appeals, costs and random numbers are checked as they're used.
-- A saved colony's settings and strengths are checked to be there, and in range, as it's read. Its best answer isn't checked until a round is run or an answer is suggested.
-- Making `Settings` that are out of range panics, as for a new colony. So do a count below 1 and a negative number of lessons.
+Appeals, costs and random numbers are checked as they're used. A save's settings and strengths are checked as it's read, but its best answer isn't checked until the next round or suggestion. Making `Settings` that are out of range panics, and so do a polishing count below 1 and a negative number of lessons.
+
+## Working on the package
+Run `stet test` as you work. Before you finish, run `stet prove --thorough`, and then `stet test --thorough --scripts`.
+
+| Where | What's there |
+|-|-|
+| ant_colony.stet | It has all that users can call. The other modules beside it are private. |
+| NAME.tests | These test the insides of NAME.stet. |
+| tests/ | These test the package as a user calls it, with a file for each topic, such as saving or polishing. The rules and helpers that they share are in tests/helpers/. |
+| test/ | These are scripts, which `stet test --scripts` runs outside the tests' sandbox. They check what a test can't: real time, and this page's examples in a project of their own. |
+| demo/ | It has the round trip and this page's bag, each with its tests. |
+| promises.stet, proved.stet, proofs/ | These are only there for proofs, and none of their code runs. proofs/found/ holds the proofs that `stet prove` has saved. |
+| NOTES.md | It lists the rules that must always hold, and the fine points that this page leaves out. |

@@ -94,7 +94,8 @@ pub fn Colony.new(settings: Settings = Settings {}) -> Colony<Piece> {
 
 // Returns a new colony with this one's settings and strengths, but no best answer and no rounds.
 // Use it to go on under changed rules, and raise its floor to a tenth of its ceiling. Otherwise it
-// hardly tries new pieces, or those that it has learned to avoid.
+// hardly tries new pieces, or those that it has learned to avoid. On a large problem, lower the
+// floor again after some rounds, since so high a floor makes answers much worse.
 pub fn Colony.restarted(self) -> Colony<Piece> {
   claim result.best is none and result.rounds == 0 and identical(result.strengths, @strengths)
 
