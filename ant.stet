@@ -33,7 +33,7 @@ pub fn build<Piece: Key + Copy + Owned, R: Rules<Piece>, E>(
   loop {
     invariant identical(partial, partial_after(rules, ant.chosen))
     invariant were_offered(rules, ant.chosen)  // Each pass adds only a piece that's on offer.
-    invariant ant.chosen == winners<Piece>()
+    invariant ant.chosen == winners<Piece>()   // The piece that it adds is the draw's winner.
 
     offers = rules.offers(partial)
     if offers.is_empty() { break }
